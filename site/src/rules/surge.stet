@@ -1,0 +1,70 @@
+// How surges run down a staircase, and what happens when one catches up with another.
+import ./tower { Landing, top }
+
+// Soup doesn't run any faster for being deeper than this.
+const deepest_that_counts = 20
+
+// Each tick, a surge's speed closes one part in this many of the difference from its pace.
+const inertia = 32
+
+// `soup` has an item for each ladleful, front first, and that's the number of the pour it came
+// from. `distance` is how far down its staircase the surge has run.
+pub data Surge { staircase: Landing, soup: List<Int>, speed: Size, distance: Size = 0 }
+
+pub fn Surge.depth(self) -> Size { @soup.size }
+
+pub fn Surge.has_arrived(self) -> Bool { @distance >= @staircase.length }
+
+// The speed that soup of this depth settles to on a staircase.
+pub fn pace(depth: Size, staircase: Landing) -> Size {
+  counted = min(depth, deepest_that_counts)
+  260 + 6 * counted * counted + staircase.slope
+}
+
+// A surge as it leaves the cauldron.
+pub fn poured(pour: Int, ladlefuls: Size) -> Surge {
+  Surge { staircase: top, soup: List.filled(ladlefuls, pour), speed: pace(ladlefuls, top) }
+}
+
+fn Surge.moved_on(self) -> Surge {
+  // Soup never sticks on the stairs.
+  claim result.distance > @distance
+  claim result.soup == @soup and result.staircase == @staircase
+
+  speed = @speed + (pace(@depth(), @staircase) - @speed) / inertia
+  Surge { ..self, speed, distance: @distance + speed }
+}
+
+// The slow soup is pushed along in front, so it's the first to leap at the next gap.
+fn Surge.swept_up_by(self, chaser: Surge) -> Surge {
+  claim result.soup == @soup + chaser.soup
+  claim result.speed >= @speed and result.speed >= chaser.speed
+
+  Surge { ..self, soup: @soup + chaser.soup, speed: max(@speed, chaser.speed) }
+}
+
+pub spec fn ladlefuls_in(surges: [Surge]) -> Int { surges.sum(surge => surge.soup.size) }
+
+pub spec fn ladlefuls_from(pour: Int, surges: [Surge]) -> Int {
+  surges.sum(surge => surge.soup.count(number => number == pour))
+}
+
+// Moves every surge on by a tick, and joins each one that catches up with the one ahead of it.
+// Surges are listed in the order that they came onto their staircases, so leaders come first.
+pub fn run(surges: [Surge]) -> List<Surge> {
+  claim ladlefuls_in(result) == ladlefuls_in(surges)
+  claim every pour: Int { ladlefuls_from(pour, result) == ladlefuls_from(pour, surges) }
+
+  var moved = List<Surge>()
+  for surge in surges {
+    chaser = surge.moved_on()
+    ahead = moved.find_last_where(other => other.staircase == chaser.staircase)
+    if ahead is some(at) and moved[at].distance <= chaser.distance {
+      moved[at] = moved[at].swept_up_by(chaser)
+    } else {
+      moved.push(chaser)
+    }
+  }
+
+  moved
+}
