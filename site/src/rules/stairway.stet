@@ -1,0 +1,144 @@
+// All the soup that has left the cauldron, whether it's still on the stairs or has come to rest.
+import ./fork { Split, divide }
+import ./night { Night }
+import ./surge { Surge, ladlefuls_from, ladlefuls_in }
+import ./tower { Landing, fork_at }
+
+// Where a ladleful can end up. `moat` says which dead end it drained from.
+pub type Place = bowl(Landing) | library | moat(Landing) | rafters
+
+// One ladleful that has come to rest, and the number of the pour that it came from.
+pub data Rest { pour: Int, place: Place }
+
+// What a surge did at a landing. At a dead end, `split.turning` is what went down the drain.
+pub data Arrival { landing: Landing, split: Split }
+
+// `pours` has the size of each pour so far, and a pour's number is its position there.
+pub type Stairway {
+  pub readonly night: Night,
+  pub readonly pours: List<Size> = [],
+  pub readonly surges: List<Surge> = [],
+  pub readonly rests: List<Rest> = [],
+}
+  // No soup appears or vanishes, either from the whole or from any one pour.
+  claim ladlefuls_in(@surges) + @rests.size == @pours.sum()
+  claim every pour: Int {
+    ladlefuls_from(pour, @surges) + resting_from(pour, @rests) == (@pours.get(pour) else 0)
+  }
+  claim no_bowl_overflows(@night, @rests)
+
+spec fn no_bowl_overflows(night: Night, rests: [Rest]) -> Bool {
+  every landing: Landing { resting_at(:bowl(landing), rests) <= night.appetite(landing) }
+}
+
+spec fn resting_from(pour: Int, rests: [Rest]) -> Int { rests.count(rest => rest.pour == pour) }
+
+pub fn resting_at(place: Place, rests: [Rest]) -> Size { rests.count(rest => rest.place == place) }
+
+pub fn Stairway.new(night: Night) -> Stairway { Stairway { night } }
+
+pub fn Stairway.amount_at(self, place: Place) -> Size { resting_at(place, @rests) }
+
+pub fn Stairway.is_still(self) -> Bool { @surges.is_empty() }
+
+pub fn Stairway.pour(edit self, ladlefuls: Size) {
+  claim @pours == old @pours + [ladlefuls] and @night == old @night
+
+  @surges.push(surge.poured(@pours.size, ladlefuls))
+  @pours.push(ladlefuls)
+}
+
+// A pour that goes straight up, and never reaches the stairs.
+pub fn Stairway.spatter_rafters(edit self, ladlefuls: Size) {
+  claim @pours == old @pours + [ladlefuls] and @night == old @night
+
+  lay_down(edit @rests, List.filled(ladlefuls, @pours.size), :rafters)
+  @pours.push(ladlefuls)
+}
+
+pub fn Stairway.tick(edit self) -> List<Arrival> {
+  claim @pours == old @pours and @night == old @night
+
+  moved = surge.run(@surges)
+  var running = List<Surge>(), starting = List<Surge>(), arrivals = List<Arrival>()
+  for at, next in moved {
+    invariant ladlefuls_in(running) + ladlefuls_in(starting) + @rests.size
+      == ladlefuls_in(moved[..at]) + old @rests.size
+    invariant every pour: Int {
+      ladlefuls_from(pour, running) + ladlefuls_from(pour, starting) + resting_from(pour, @rests)
+        == ladlefuls_from(pour, moved[..at]) + resting_from(pour, old @rests)
+    }
+
+    invariant no_bowl_overflows(@night, @rests)
+
+    if next.has_arrived() {
+      split = arrive(next, @night, edit starting, edit @rests)
+      arrivals.push(Arrival { landing: next.staircase, split })
+    } else {
+      running.push(next)
+    }
+  }
+
+  @surges = running + starting
+  arrivals
+}
+
+// Shares a surge out at its landing, adding to the surges that are `starting` on lower staircases
+// and to the soup that's at rest.
+fn arrive(surge: Surge, night: Night, edit starting: List<Surge>, edit rests: List<Rest>) -> Split {
+  proved require no_bowl_overflows(night, rests)
+  claim no_bowl_overflows(night, rests)
+  claim ladlefuls_in(starting) + rests.size
+    == ladlefuls_in(old starting) + old rests.size + surge.soup.size
+  claim every pour: Int {
+    ladlefuls_from(pour, starting) + resting_from(pour, rests)
+      == ladlefuls_from(pour, old starting)
+        + resting_from(pour, old rests)
+        + surge.soup.count(number => number == pour)
+  }
+
+  landing = surge.staircase
+  room = night.appetite(landing) - resting_at(:bowl(landing), rests)
+  split = split_at(surge, night, room)
+  (leaping, behind) = (surge.soup[..split.leaping], surge.soup[split.leaping..])
+  (served, turning) = (behind[..split.served], behind[split.served..])
+
+  lay_down(edit rests, served, :bowl(landing))
+  if fork_at(landing) is some(fork) {
+    // A corner costs a surge half of its speed, and a leap costs it nothing.
+    send_down(edit starting, turning, fork.corner, surge.speed / 2)
+    match fork.beyond {
+      :stairs(staircase) => send_down(edit starting, leaping, staircase, surge.speed)
+      :library => lay_down(edit rests, leaping, :library)
+    }
+  } else {
+    lay_down(edit rests, turning, :moat(landing))
+  }
+
+  split
+}
+
+fn split_at(surge: Surge, night: Night, room: Size) -> Split {
+  if fork_at(surge.staircase) is some(fork) {
+    return divide(surge.depth(), surge.speed, night.shape(surge.staircase, fork), room)
+  }
+
+  // At a dead end the whole surge runs into the bowl, until that's full.
+  served = min(surge.depth(), room)
+  Split { leaping: 0, served, turning: surge.depth() - served }
+}
+
+fn send_down(edit surges: List<Surge>, soup: [Int], staircase: Landing, speed: Size) {
+  if not soup.is_empty() { surges.push(Surge { staircase, soup, speed }) }
+}
+
+fn lay_down(edit rests: List<Rest>, soup: [Int], place: Place) {
+  rests.append(soup.map(pour => Rest { pour, place }))
+}
+
+// Runs on until all the soup has come to rest.
+pub fn Stairway.settle(edit self) {
+  claim @is_still() and @pours == old @pours
+
+  while not @is_still() { _ = @tick() }
+}
