@@ -1,0 +1,33 @@
+// Helpers for the tests that play a supper.
+import ./night { Night }
+import ./supper { Supper }
+
+pub fn pass(edit supper: Supper, ticks: Int) {
+  for _ in 0..ticks { _ = supper.tick() }
+}
+
+// Holds the lid until it's halfway through the time that gives this many ladlefuls.
+pub fn hold_for(edit supper: Supper, ladlefuls: Size) {
+  supper.press()
+  pass(edit supper, ladlefuls * 10 - 5)
+}
+
+pub fn let_settle(edit supper: Supper) {
+  while not supper.stairway.is_still() { _ = supper.tick() }
+}
+
+// Plays each group of pours with 0.4 seconds between them, and lets the stairs clear after it.
+pub fn played(night: Night, groups: [List<Size>]) -> Supper {
+  var supper = Supper(night)
+  for group in groups {
+    for ladlefuls in group {
+      hold_for(edit supper, ladlefuls)
+      supper.release()
+      pass(edit supper, 20)
+    }
+
+    let_settle(edit supper)
+  }
+
+  supper
+}

@@ -1,0 +1,104 @@
+// One night's game: the pot, its lid, and the stairs below.
+import ./lid { Lid, keeps_warning }
+import ./night { Night }
+import ./stairway { Arrival, Stairway }
+import ./surge { ladlefuls_in }
+import ./tower { Landing }
+
+// Froth counts as part of the `pot` until it leaves.
+pub type Supper { pub readonly pot: Size, pub readonly lid: Lid, pub readonly stairway: Stairway }
+  // Every ladleful that the night began with is in the pot, on the stairs or at rest.
+  claim @pot + ladlefuls_in(@stairway.surges) + @stairway.rests.size == @stairway.night.pot
+
+pub fn Supper.new(night: Night) -> Supper {
+  claim result.lid == :resting and result.pot == night.pot
+
+  Supper { pot: night.pot, lid: :resting, stairway: Stairway(night) }
+}
+
+pub fn Supper.night(self) -> Night { @stairway.night }
+
+pub fn Supper.froth(self) -> Size { min(@lid.froth(@night().lid_limit), @pot) }
+
+pub fn Supper.served(self, landing: Landing) -> Size { @stairway.amount_at(:bowl(landing)) }
+
+pub fn Supper.still_wants(self, landing: Landing) -> Size {
+  @night().appetite(landing) - @served(landing)
+}
+
+pub fn Supper.is_everyone_fed(self) -> Bool { Landing.all.all(it => @still_wants(it) == 0) }
+
+pub fn Supper.is_library_dry(self) -> Bool { @stairway.amount_at(:library) == 0 }
+
+pub fn Supper.can_press(self) -> Bool { @lid == :resting and @pot > 0 and not @is_everyone_fed() }
+
+pub fn Supper.is_over(self) -> Bool {
+  @lid == :resting and @stairway.is_still() and not @can_press()
+}
+
+pub fn Supper.press(edit self) {
+  claim @lid == old @lid or @lid == :held(0)
+
+  if @can_press() { @lid = :held(0) }
+}
+
+// Lets go of the lid, which sends all the froth down the stairs.
+pub fn Supper.release(edit self) {
+  claim if old @lid.is_down() {
+    @lid == :resting and @stairway.pours == old @stairway.pours + [old @froth()]
+  } else {
+    identical(self, old self)
+  }
+
+  if not @lid.is_down() { return }
+  froth = @froth()
+  @stairway.pour(froth)
+  @pot -= froth
+  @lid = :resting
+}
+
+// Ends a hold without pouring anything. The froth sinks back into the pot.
+pub fn Supper.simmer_down(edit self) {
+  claim @lid == (if old @lid.is_down() { :resting } else { old @lid })
+  claim @pot == old @pot and identical(@stairway, old @stairway)
+
+  if @lid.is_down() { @lid = :resting }
+}
+
+pub fn Supper.tick(edit self) -> List<Arrival> {
+  claim keeps_warning(old @lid, @lid)
+
+  // Waiting costs no soup, except in the tick when the lid comes off.
+  claim @pot == old @pot or (old @lid is :rattling(_) and @lid is :off(_))
+
+  arrivals = @stairway.tick()
+  next = @lid.next(@night().lid_limit)
+  if @lid.is_down() and @is_everyone_fed() {
+    // Nobody wants this froth now, and the player shouldn't be made to pour it.
+    @lid = :resting
+  } else if @lid.is_down() and next is :off(_) {
+    froth = @froth()
+    @stairway.spatter_rafters(froth)
+    @pot -= froth
+    @lid = next
+  } else {
+    @lid = next
+  }
+
+  arrivals
+}
+
+pub type Stars = Int where 0 <= it <= 3
+
+// There's a star for filling every bowl, a second if the library is dry too, and a third if that
+// took no more pours than par.
+pub fn Supper.stars(self) -> Stars {
+  claim (result >= 1) == every landing: Landing { @served(landing) == @night().appetite(landing) }
+  claim if result >= 2 {
+    every rest in @stairway.rests { rest.place != :library }
+  }
+
+  if not @is_everyone_fed() { return 0 }
+  if not @is_library_dry() { return 1 }
+  if @stairway.pours.size > @night().par { 2 } else { 3 }
+}
