@@ -2,8 +2,43 @@
 
 @palette { color: #8fdc3c }
 
-body { margin: 0; background: #150f26; }
+:root {
+  color-scheme: dark;
+  --font-heading: "Iowan Old Style", "Palatino Linotype", Palatino, Georgia, serif;
+  --radius: 10px;
+  --panel: #181128;
+  --well: #0f0a1c;
+  --edge: #392c57;
+  --cream: #fff4dc;
+  --dim: #b9aed3;
+  --soup: #a6f04a;
+  --gold: #ffd76a;
+  --alarm: #ff5d5d;
+}
 
-.game { display: grid; grid-template-columns: minmax(0, 1fr) 26rem; height: 100dvh; }
-.stage { position: relative; grid-area: 1 / 1; }
-.stage canvas { position: absolute; width: 100%; height: 100%; }
+body { margin: 0; background: var(--panel); }
+
+.game {
+  --background: var(--panel);
+  --foreground: var(--cream);
+  --muted-foreground: var(--dim);
+  --muted: #261c3e;
+  --accent: #2f2350;
+  --border: var(--edge);
+  --card: var(--panel);
+  --popover: var(--panel);
+  display: grid;
+  grid-template: "stage header" auto "stage desk" minmax(0, 1fr) / minmax(0, 1fr) clamp(22rem, 33vw, 30rem);
+  height: 100dvh;
+  background: var(--panel);
+  color: var(--cream);
+}
+
+.game > header { grid-area: header; display: flex; align-items: center; padding: 0.9rem 1.25rem 0.4rem; }
+h1 { margin: 0 auto 0 0; color: var(--soup); font-size: 1.5rem; white-space: nowrap; }
+
+.desk { grid-area: desk; display: flex; flex-direction: column; gap: 0.8rem; padding: 0 1.25rem 1rem; overflow-y: auto; }
+
+.stage, .hold-area { user-select: none; -webkit-user-select: none; -webkit-touch-callout: none; -webkit-tap-highlight-color: transparent; }
+.stage { grid-area: stage; position: relative; background: #0f0d29; cursor: pointer; touch-action: pan-y pinch-zoom; }
+.stage canvas { position: absolute; inset: 0; width: 100%; height: 100%; }

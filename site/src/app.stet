@@ -1,8 +1,18 @@
+import ./controls { Figures, HoldButton }
+import ./game
 import ./stage { Stage }
 
 view Page() {
-  <main class="game dark">
+  <main
+    class="game dark"
+    on.keydown={if event.key == " " { controls.key_down(event) }}
+    on.keyup={if event.key == " " { controls.key_up(event) }}
+  >
     <header><h1>"Lid on the Cauldron"</h1></header>
     <Stage/>
+    <div class="desk">
+      <HoldButton/>
+      <Figures supper={game.supper}/>
+    </div>
   </main>
 }

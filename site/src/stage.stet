@@ -1,22 +1,41 @@
-// The canvas that shows the tower.
+// The two canvases that show the tower: one for what stays still, and one for what moves.
 import browser
 import ./art/scene
+import ./controls { HoldArea }
+import ./game
 import ./rules/night { Night }
 
 // Sharper than this costs a phone more than it shows.
 const highest_pixel_ratio = 2.0
 
 pub view Stage() {
-  <div class="stage">
-    <canvas role="img" aria-label="The witch’s tower" on.mount={await paint(element)}></canvas>
-  </div>
+  <HoldArea class="stage" role="img" aria-label="The witch’s tower">
+    <canvas id="backdrop" on.mount={await paint_backdrop(element)}></canvas>
+    <canvas id="action" on.mount={await paint_action(element)}></canvas>
+  </HoldArea>
 }
 
-fn paint(canvas: HTMLCanvasElement) {
+fn paint_backdrop(canvas: HTMLCanvasElement) {
+  pen = canvas.get_context("2d") else return
+  var painted: Night? = none
+  loop {
+    night = game.supper.night()
+    if match_screen(canvas) or painted != night { scene.draw_backdrop(pen, night) }
+    painted = night
+    _ = await Window.next_frame()
+  }
+}
+
+fn paint_action(canvas: HTMLCanvasElement) {
   pen = canvas.get_context("2d") else return
   loop {
-    if match_screen(canvas) { scene.draw_backdrop(pen, Night.monday) }
-    _ = await Window.next_frame()
+    now = await Window.next_frame()
+    _ = match_screen(canvas)
+    scene.draw_frame(pen, scene.Frame {
+      supper: game.supper,
+      tick_fraction: game.tick_fraction,
+      seconds: now / 1000.0,
+    })
   }
 }
 

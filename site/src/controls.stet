@@ -1,0 +1,70 @@
+// The ways to hold the lid, and the figures that go with them.
+import ./game
+import ./rules/supper { Supper }
+
+// Anything inside this holds the lid while it's pressed. Having `on.pointermove` makes it follow
+// the pointer past its edges, so the release is heard wherever it happens.
+pub view HoldArea(children: view(), ...div) {
+  <div
+    on.pointerdown={if event.button == 0 { game.press(:pointer(event.id)) }}
+    on.pointermove={}
+    on.pointerup={game.release(:pointer(event.id))}
+    on.pointercancel={game.lose(:pointer(event.id))}
+    on.contextmenu.prevent={}
+    ...
+  >
+    children()
+  </div>
+}
+
+pub fn key_down(event: KeyEvent) {
+  event.prevent_default()
+  if not event.repeat { game.press(:key(event.key)) }
+}
+
+pub fn key_up(event: KeyEvent) {
+  event.prevent_default()
+  game.release(:key(event.key))
+}
+
+pub view HoldButton() {
+  <HoldArea class="hold-area">
+    <button
+      id="hold"
+      class="hold lid-{game.supper.lid.name}"
+      on.keydown.enter={key_down(event)}
+      on.keyup.enter={key_up(event)}
+    >
+      {instruction(game.supper)}
+    </button>
+  </HoldArea>
+}
+
+fn instruction(supper: Supper) -> Text {
+  match supper.lid {
+    :held(_) => "Let go to pour {supper.froth()}"
+    :rattling(_) => "It’s rattling! Pour {supper.froth()}"
+    :off(_) => "The lid blew off!"
+    :resting if supper.can_press() => "Hold the lid"
+    :resting if supper.is_everyone_fed() => "Every bowl is full"
+    :resting => "The pot is empty"
+  }
+}
+
+pub view Figures(supper: Supper) {
+  live wet = supper.stairway.amount_at(:library)
+
+  <dl class="figures">
+    <div><dt>"In the pot"</dt><dd>"{supper.pot - supper.froth()}"</dd></div>
+    <div>
+      <dt>"Pours"</dt>
+      <dd>"{supper.stairway.pours.size}" <small>" / par {supper.night().par}"</small></dd>
+    </div>
+    <div class.wet={@wet > 0}>
+      <dt>"Library"</dt>
+      <dd>
+        if @wet == 0 { "Dry" } else { "{@wet} spilled" }
+      </dd>
+    </div>
+  </dl>
+}

@@ -1,0 +1,83 @@
+import test_tabs { css, wait }
+import ./tabs { figures, open_game, pour, time_for }
+
+with test_tabs
+
+test "holding Space builds froth, and letting go pours it" {
+  tab = open_game()
+  expect figures(tab) == ["36", "0 / par 4", "Dry"]
+  tab.key_down("space")
+  wait(time_for(5))
+  expect tab.is_visible("Let go to pour 5")
+  tab.key_up("space")
+  expect tab.is_visible("Hold the lid")
+  expect figures(tab) == ["31", "1 / par 4", "Dry"]
+}
+
+test "the button and the tower can be held with a pointer, and the button with Enter" {
+  tab = open_game()
+  for target in [css("#hold"), css(".stage")] {
+    tab.point_at(target, 20.0, 20.0)
+    tab.pointer_down()
+    wait(time_for(3))
+    tab.point_at(css("h1"), 5.0, 5.0)
+    tab.pointer_up()
+  }
+
+  tab.focus(css("#hold"))
+  tab.key_down("enter")
+  wait(time_for(2))
+  tab.key_up("enter")
+  expect figures(tab) == ["28", "3 / par 4", "Dry"]
+}
+
+test "the lid rattles for over a second, blows off, and isn't held again by a repeating key" {
+  tab = open_game()
+  tab.key_down("space")
+  wait(2300ms)
+  expect tab.is_visible("It’s rattling! Pour 12")
+  wait(1s)
+  expect tab.is_visible("It’s rattling! Pour 14")
+  wait(200ms)
+  expect tab.is_visible("The lid blew off!")
+  wait(2s)
+  tab.key_repeat("space")
+  tab.key_up("space")
+  expect tab.is_visible("Hold the lid")
+  expect figures(tab) == ["22", "1 / par 4", "Dry"]
+}
+
+test "a click doesn't let go of a lid that a key is holding" {
+  tab = open_game()
+  tab.key_down("space")
+  wait(time_for(2))
+  tab.click(css("#hold"))
+  expect tab.is_visible("Let go to pour 2")
+}
+
+test "leaving the tab in the middle of a hold pours nothing" {
+  tab = open_game()
+  tab.key_down("space")
+  wait(time_for(4))
+  tab.hide()
+  wait(10s)
+  tab.show()
+  tab.key_up("space")
+  expect figures(tab) == ["36", "0 / par 4", "Dry"]
+}
+
+test "a touch that turns into a scroll pours nothing" {
+  tab = open_game()
+  tab.finger_down(css(".stage"), 20.0, 20.0)
+  wait(time_for(4))
+  expect tab.is_visible("Let go to pour 4")
+  tab.cancel_touch()
+  expect figures(tab) == ["36", "0 / par 4", "Dry"]
+}
+
+test "soup in the library is counted" {
+  tab = open_game()
+  pour(tab, 12)
+  wait(5s)
+  expect figures(tab) == ["24", "1 / par 4", "5 spilled"]
+}

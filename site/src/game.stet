@@ -1,0 +1,57 @@
+// The supper that's being played, and the clock that drives it.
+import ./rules/lid { ticks_a_second }
+import ./rules/supper { Supper }
+
+// A hidden or stalled tab gets no frames. Counting a long gap as a short one pauses the game, so
+// the lid's rattle can't go by unseen.
+const longest_frame_ms = 100.0
+
+const tick_ms = 1000.0 / F64(ticks_a_second)
+
+// What's holding the lid. Only that can let it go, so a second finger or key changes nothing.
+pub type Grip = key(Text) | pointer(Int)
+
+pub var supper = Supper(:monday)
+var grip: Grip? = none
+
+// The time since the last tick, by which the picture moves soup on between ticks.
+var spare_ms = 0.0
+pub live tick_fraction = @spare_ms / tick_ms
+
+pub fn press(grip: Grip) {
+  if not @supper.can_press() { return }
+  @supper.press()
+  @grip = grip
+}
+
+pub fn release(grip: Grip) {
+  if @grip == grip { @supper.release() }
+}
+
+// The browser took this grip away, and the player never chose to pour.
+pub fn lose(grip: Grip) {
+  if @grip == grip { @supper.simmer_down() }
+}
+
+// A key or a button that's let go in another window is never reported.
+task simmer_down_on_leaving {
+  loop {
+    await Window.wait_for(["blur", "visibilitychange"])
+    @supper.simmer_down()
+  }
+}
+
+task keep_time {
+  run while @supper.lid != :resting or not @supper.stairway.is_still()
+
+  var last_frame = await Window.next_frame()
+  loop {
+    now = await Window.next_frame()
+    @spare_ms += min(now - last_frame, longest_frame_ms)
+    last_frame = now
+    while @spare_ms >= tick_ms {
+      @spare_ms -= tick_ms
+      _ = @supper.tick()
+    }
+  }
+}
