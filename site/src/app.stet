@@ -1,5 +1,6 @@
 import ./controls { Figures, HoldButton }
 import ./game
+import ./orders { Orders }
 import ./stage { Stage }
 
 view Page() {
@@ -13,6 +14,7 @@ view Page() {
     <div class="desk">
       <HoldButton/>
       <Figures supper={game.supper}/>
+      <Orders supper={game.supper}/>
     </div>
   </main>
 }

@@ -1,5 +1,6 @@
 // Helpers for the tests that play in a browser tab.
-import test_tabs { BrowserTab, css, open_tab, wait }
+import test_tabs { BrowserTab, TestColor, css, open_tab, wait }
+import ./art/point { Point }
 
 pub fn open_game() -> BrowserTab {
   tab = open_tab("/")
@@ -18,3 +19,17 @@ pub fn pour(tab: BrowserTab, ladlefuls: Int) {
 
 // What's in the pot, the pours so far, and the state of the library.
 pub fn figures(tab: BrowserTab) -> List<Text> { tab.texts(css(".figures dd")) }
+
+pub fn orders(tab: BrowserTab) -> List<Text> { tab.texts(css(".orders li")) }
+
+// The color that the moving picture has at a point, which is given in the picture's own units.
+pub fn color_in_picture(tab: BrowserTab, point: Point) -> TestColor {
+  box = tab.bounding_box(css("#action"))
+  scale = min(box.width / 1000.0, box.height / 1060.0)
+  x = box.width / 2.0 + (point.x - 500.0) * scale
+  tab.color_at(css("#action"), x, box.height / 2.0 + (point.y - 530.0) * scale)
+}
+
+pub fn is_soup(color: TestColor) -> Bool {
+  color.g > 170 and color.g - color.b > 100 and color.g - color.r > 40
+}

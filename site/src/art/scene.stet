@@ -2,10 +2,13 @@
 import browser
 import ../rules/night { Night }
 import ../rules/supper { Supper }
+import ../rules/tower { Landing }
+import ./bowls
 import ./building
 import ./cauldron
 import ./layout
 import ./library
+import ./lodgers
 import ./shapes { Pen }
 import ./sky
 import ./soup
@@ -36,7 +39,19 @@ pub fn draw_frame(pen: Pen, frame: Frame) {
   pen.reset()
   fit(pen)
   cauldron.draw(pen, frame.supper, frame.seconds)
+  for landing in Landing.all {
+    lodgers.draw(pen, landing, mood(frame, landing), frame.seconds)
+    bowls.draw(pen, frame.supper, landing)
+  }
+
   for surge in frame.supper.stairway.surges {
     soup.draw_surge(pen, surge, frame.tick_fraction, frame.seconds)
   }
+}
+
+fn mood(frame: Frame, landing: Landing) -> lodgers.Mood {
+  supper = frame.supper
+  if supper.night().appetite(landing) == 0 { return :asleep }
+  if supper.still_wants(landing) == 0 { return :fed }
+  if supper.stairway.surges.any(surge => surge.staircase == landing) { :eager } else { :hungry }
 }

@@ -1,0 +1,24 @@
+// Each place has one color, in the picture and in the panel beside it.
+import ../rules/stairway { Place }
+import ../rules/tower { Landing }
+
+pub table lodger_color(landing: Landing) -> Literal {
+  :cat      => "#ff9f45"
+  :owl      => "#ffe066"
+  :bat      => "#b18cff"
+  :mouse    => "#ffa8d0"
+  :toad     => "#6fd66f"
+  :ghost    => "#bfe9ff"
+  :dragon   => "#35d0c0"
+  :hedgehog => "#c9946a"
+  :skeleton => "#f4efe2"
+}
+
+pub fn place_color(place: Place) -> Literal {
+  match place {
+    :bowl(landing) => lodger_color(landing)
+    :library => "#ff4d4d"
+    :moat(_) => "#5b83c7"
+    :rafters => "#9a93b5"
+  }
+}
