@@ -42,7 +42,7 @@ task simmer_down_on_leaving {
 }
 
 task keep_time {
-  run while @supper.lid != :resting or not @supper.stairway.is_still()
+  run while @supper.is_stirring()
 
   var last_frame = await Window.next_frame()
   loop {

@@ -39,6 +39,14 @@ pub fn Stairway.new(night: Night) -> Stairway { Stairway { night } }
 
 pub fn Stairway.amount_at(self, place: Place) -> Size { resting_at(place, @rests) }
 
+// Where each ladleful of a pour has come to rest.
+pub fn Stairway.places_of(self, pour: Int) -> List<Place> {
+  // Once the stairs are clear, there's a place for every ladleful that was poured.
+  claim if @is_still() { result.size == (@pours.get(pour) else 0) }
+
+  @rests.filter(rest => rest.pour == pour).map(rest => rest.place)
+}
+
 pub fn Stairway.is_still(self) -> Bool { @surges.is_empty() }
 
 pub fn Stairway.pour(edit self, ladlefuls: Size) {

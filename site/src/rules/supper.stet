@@ -32,9 +32,10 @@ pub fn Supper.is_library_dry(self) -> Bool { @stairway.amount_at(:library) == 0 
 
 pub fn Supper.can_press(self) -> Bool { @lid == :resting and @pot > 0 and not @is_everyone_fed() }
 
-pub fn Supper.is_over(self) -> Bool {
-  @lid == :resting and @stairway.is_still() and not @can_press()
-}
+// Whether anything will change as time passes.
+pub fn Supper.is_stirring(self) -> Bool { @lid != :resting or not @stairway.is_still() }
+
+pub fn Supper.is_over(self) -> Bool { not @is_stirring() and not @can_press() }
 
 pub fn Supper.press(edit self) {
   claim @lid == old @lid or @lid == :held(0)

@@ -1,0 +1,56 @@
+// Looks ahead by playing a copy of the supper, so that a forecast follows the game's own rules.
+import ./stairway { Place, Stairway }
+import ./supper { Supper }
+
+// Where everything comes to rest if the player lets go of the lid now, and pours nothing more.
+pub fn outcome(supper: Supper) -> Stairway {
+  var future = copy supper
+  future.release()
+  settled(future.stairway)
+}
+
+// What a pour of one size would do. `places` says where each of its ladlefuls would end up. It can
+// also wet the library with other soup, by sweeping that up or by filling a bowl ahead of it.
+pub data Prospect { size: Size, places: List<Place>, wets_library: Bool }
+
+// A prospect for each size that's still to be had in this hold. If the lid isn't being held,
+// they're for a hold that starts once the stairs are clear.
+pub fn prospects(supper: Supper) -> List<Prospect> {
+  var future = copy supper, found = List<Prospect>()
+  if not future.lid.is_down() {
+    while future.is_stirring() { _ = future.tick() }
+    future.press()
+  }
+
+  pour = future.stairway.pours.size
+  wet_anyway = settled(future.stairway).amount_at(:library)
+  while future.lid.is_down() {
+    size = future.froth()
+    outcomes = hold_through(edit future, size)
+    found.push(Prospect {
+      size,
+      places: outcomes[outcomes.size / 2].places_of(pour),
+      wets_library: outcomes.any(it => it.amount_at(:library) > wet_anyway),
+    })
+  }
+
+  found
+}
+
+// Holds on until the froth is no longer this size, and returns what letting go would have done.
+// With soup on the stairs, one tick can decide who overtakes whom, so every tick is tried.
+fn hold_through(edit supper: Supper, size: Size) -> List<Stairway> {
+  var outcomes = List<Stairway>(), is_decided = false
+  while supper.froth() == size {
+    if not is_decided { outcomes.push(outcome(supper)) }
+    is_decided = supper.stairway.is_still()
+    _ = supper.tick()
+  }
+
+  outcomes
+}
+
+fn settled(take stairway: Stairway) -> Stairway {
+  stairway.settle()
+  stairway
+}

@@ -1,0 +1,90 @@
+import ./night { Night }
+import ./playing { hold_for, let_settle, pass, played }
+
+fn wet_sizes(supper: Supper) -> List<Size> {
+  prospects(supper).filter(it => it.wets_library).map(it => it.size)
+}
+
+test "there's a prospect for every size from the froth so far up to the lid's limit" {
+  var supper = Supper(:thursday)
+  expect prospects(supper).map(it => it.size) == [1, 2, 3, 4, 5, 6, 7, 8, 9, 10]
+  hold_for(edit supper, 8)
+  expect prospects(supper).map(it => it.size) == [8, 9, 10]
+}
+
+test "there's none for more than the pot holds, or once it's empty" {
+  expect prospects(played(:monday, [[14], [14]])).size == 8
+  expect prospects(played(:monday, [[14], [14], [8]])) == []
+}
+
+test "a prospect says where each ladleful would go" {
+  expect prospects(Supper(:monday))[3].places
+    == [:bowl(:cat), :bowl(:cat), :bowl(:owl), :bowl(:mouse)]
+}
+
+test "full bowls let more soup through, so a size that was safe comes to wet the library" {
+  expect wet_sizes(Supper(:tuesday)) == []
+  expect wet_sizes(played(:tuesday, [[10], [10]])) == [11, 12, 13]
+}
+
+test "a library that's already wet doesn't make every size look dangerous" {
+  expect wet_sizes(played(:monday, [[12]])) == [11, 12, 13]
+}
+
+test "a prospect allows for overtaking a trickle that's still on the stairs" {
+  var supper = Supper(:thursday)
+  hold_for(edit supper, 4)
+  supper.release()
+  expect not prospects(supper)[9].places.has(:bowl(:dragon))
+  supper.press()
+  expect prospects(supper)[9].places.has(:bowl(:dragon))
+}
+
+type PourSize = Int where 1 <= it <= 10
+
+// Each pour is followed by a pause of so many ticks.
+fn after(night: Night, pours: [(PourSize, u8)]) -> Supper {
+  var supper = Supper(night)
+  for (size, pause) in pours {
+    hold_for(edit supper, size)
+    supper.release()
+    pass(edit supper, pause)
+  }
+
+  supper
+}
+
+test "what's forecast at the moment of letting go is what happens" (
+  night: Night,
+  pours: [(PourSize, u8); 3],
+  last: PourSize,
+) {
+  var supper = after(night, pours)
+  hold_for(edit supper, last)
+  forecast = outcome(supper)
+  supper.release()
+  let_settle(edit supper)
+  expect supper.stairway.rests == forecast.rests
+}
+
+fn expect_honest_warnings(night: Night, pours: [(PourSize, u8)]) {
+  var supper = after(night, pours)
+  wet_anyway = outcome(supper).amount_at(:library)
+  supper.press()
+  warned = wet_sizes(supper)
+  while supper.lid.is_down() {
+    expect warned.has(supper.froth()) or outcome(supper).amount_at(:library) <= wet_anyway
+    _ = supper.tick()
+  }
+}
+
+test "no size that's shown as safe wets the library, whenever it's let go" (
+  night: Night,
+  pours: [(PourSize, u8); 2],
+) {
+  expect_honest_warnings(night, pours)
+}
+
+test "a size is unsafe even if only a moment in the middle of its time wets the library" {
+  expect_honest_warnings(:wednesday, [(4, 0), (4, 0)])
+}
