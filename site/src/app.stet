@@ -1,5 +1,7 @@
+import widgets/tooltips
 import ./controls { Figures, HoldButton }
 import ./game
+import ./gauge { Gauge }
 import ./orders { Orders }
 import ./stage { Stage }
 
@@ -12,9 +14,11 @@ view Page() {
     <header><h1>"Lid on the Cauldron"</h1></header>
     <Stage/>
     <div class="desk">
+      <Gauge/>
       <HoldButton/>
       <Figures supper={game.supper}/>
       <Orders supper={game.supper}/>
     </div>
+    <tooltips.Tooltips/>
   </main>
 }

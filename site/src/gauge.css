@@ -1,0 +1,21 @@
+.gauge { --dot: clamp(5px, 0.95vh, 11px); margin: 0; padding: 0.6rem 0.6rem 0.5rem; border-radius: 0.9rem; background: var(--well); position: relative; }
+figcaption { display: flex; align-items: center; gap: 0.7rem; margin: 0 0.2rem 0.3rem; color: var(--dim); font-size: 0.75rem; }
+figcaption b { margin-right: auto; font-weight: 600; }
+figcaption span { display: flex; align-items: center; gap: 0.25rem; --dot: 8px; }
+ol { display: flex; gap: 2px; margin: 0; padding: 0; list-style: none; }
+li { flex: 1 1 0; min-width: 0; margin: 0; border-radius: 0.4rem; }
+.dots { display: flex; flex-direction: column-reverse; align-items: center; gap: 1px; height: calc(16 * (var(--dot) + 1px) + 1.1rem); padding-bottom: 3px; }
+.dots :global(svg) { flex: none; width: 0.85rem; height: 0.85rem; margin-bottom: 1px; color: var(--alarm); }
+.dot { display: block; flex: none; box-sizing: border-box; width: calc(var(--dot) * 1.6); height: var(--dot); border-radius: 1rem; background: currentColor; }
+.drained { border: 1.5px solid; background: none; }
+.spilled { border-radius: 0; }
+.size { display: block; border-radius: 0.35rem; background: var(--muted); font-size: 0.75rem; font-weight: 700; line-height: 1.4rem; text-align: center; }
+.rattles .size { box-shadow: inset 0 -3px 0 #ffab3d; }
+.unsafe { background: rgb(255 77 77 / 0.14); }
+.unsafe .size { color: #ff9c9c; }
+.passed .dots { opacity: 0.3; }
+.passed .size { background: #3f6b1d; color: var(--cream); }
+[aria-current] { background: rgb(166 240 74 / 0.18); outline: 2px solid var(--soup); }
+[aria-current] .size { background: var(--soup); color: var(--well); }
+.unsafe[aria-current] { background: rgb(255 77 77 / 0.3); outline-color: var(--alarm); }
+.unsafe[aria-current] .size { background: var(--alarm); }

@@ -1,0 +1,70 @@
+// The froth gauge. It has a column for each size of pour, with a dot for each ladleful in the color
+// of the place where that would end up.
+import icons { Icon }
+import ./art/colors { place_color }
+import ./game
+import ./rules/forecast { Prospect }
+import ./rules/lid { first_rattling_size }
+import ./words
+
+pub view Gauge() {
+  var prospects = forecast.prospects(game.supper)
+  live limit = game.supper.night().lid_limit
+
+  // The prospects stay true for the whole of a hold, and for the whole of a pause between holds.
+  task look_ahead {
+    restart on game.supper.night(), game.supper.lid.is_down(), game.supper.stairway.pours.size
+
+    @prospects = forecast.prospects(game.supper)
+  }
+
+  <figure class="gauge">
+    <figcaption>
+      <b>"Where each size of pour would go"</b>
+      <span><i class="dot drained" style.color={place_color(:moat(:toad))}></i>"Moat"</span>
+      <span><i class="dot spilled" style.color={place_color(:library)}></i>"Library"</span>
+    </figcaption>
+    <ol>
+      for size in 1..=@limit {
+        <Column
+          size={size}
+          prospect={@prospects.first_where(it => it.size == size)}
+          froth={game.supper.froth()}
+          rattles={size >= first_rattling_size(@limit)}
+        />
+      }
+    </ol>
+  </figure>
+}
+
+view Column(size: Size, prospect: Prospect?, froth: Size, rattles: Bool) {
+  live wets_library = prospect?.wets_library else false
+
+  <li
+    class.passed={size < froth}
+    class.unsafe={@wets_library}
+    class.rattles={rattles}
+    aria-current={if size == froth { some("true") } else { none }}
+    aria-label={describe(size, prospect)}
+    data-tip={describe(size, prospect)}
+  >
+    <div class="dots">
+      for i, place in prospect?.places else [] key i {
+        <i
+          class="dot"
+          class.drained={place is :moat(_)}
+          class.spilled={place == :library}
+          style.color={place_color(place)}
+        ></i>
+      }
+      if @wets_library { <Icon name={icons.triangle_alert}/> }
+    </div>
+    <span class="size">"{size}"</span>
+  </li>
+}
+
+fn describe(size: Size, prospect: Prospect?) -> Text {
+  known = prospect else return "Pour {size}: not to be had"
+  warning = if known.wets_library { ". It could wet the library!" } else { "" }
+  "Pour {size}: {words.listed(known.places)}{warning}"
+}

@@ -1,0 +1,44 @@
+import test_tabs { BrowserTab, css, wait }
+import ./tabs { open_game, pour, time_for }
+
+with test_tabs
+
+fn column(tab: BrowserTab, size: Int) -> Text { tab.name_of(css(".gauge li:nth-child({size})")) }
+
+test "each column says where a pour of its size would go, with a dot for each ladleful" {
+  tab = open_game()
+  expect tab.count(css(".gauge li")) == 14
+  expect column(tab, 7) == "Pour 7: Cat 2, Owl 1, Mouse 1, Toad 3"
+  expect column(tab, 12) == "Pour 12: Cat 2, Library 5, Moat 5. It could wet the library!"
+  expect tab.count(css(".gauge li:nth-child(12) .dot")) == 12
+  expect tab.count(css(".gauge li:nth-child(12) .spilled")) == 5
+  expect tab.texts(css(".gauge .unsafe")) == ["11", "12", "13"]
+  expect tab.texts(css(".gauge .rattles")) == ["12", "13", "14"]
+}
+
+test "the marker follows the froth, and goes when it's poured" {
+  tab = open_game()
+  tab.key_down("space")
+  wait(time_for(3))
+  expect tab.texts(css(".gauge [aria-current]")) == ["3"]
+  expect tab.texts(css(".gauge .passed")) == ["1", "2"]
+  tab.key_up("space")
+  expect tab.count(css(".gauge [aria-current]")) == 0
+}
+
+test "the gauge allows for soup that's still on its way" {
+  tab = open_game()
+  pour(tab, 7)
+  wait(9s)
+  pour(tab, 7)
+  expect column(tab, 4) == "Pour 4: Cat 1, Owl 1, Mouse 1, Toad 1"
+  expect column(tab, 5) == "Pour 5: Cat 1, Owl 1, Mouse 1, Toad 1, Moat 1"
+}
+
+test "sizes that the pot can't supply are empty" {
+  tab = open_game()
+  pour(tab, 14)
+  pour(tab, 14)
+  expect column(tab, 9) == "Pour 9: not to be had"
+  expect tab.count(css(".gauge li:nth-child(8) .dot")) == 8
+}
