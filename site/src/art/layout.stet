@@ -60,7 +60,11 @@ pub fn arc(from: Point, to: Point, rise: F64) -> List<Point> {
 }
 
 // The whole way from the landing above, through the air, down the steps and across this landing.
-pub fn track(landing: Landing) -> List<Point> {
+pub fn track(landing: Landing) -> read List<Point> { tracks[Int(landing)] }
+
+const tracks = Landing.all.map(landing => plot_track(landing))
+
+fn plot_track(landing: Landing) -> List<Point> {
   stairs = flight(landing)
   above = landing.above() else {
     spiral = List.filled_by(48, i => spiral_point(F64(i + 1) / 48.0))

@@ -4,7 +4,7 @@ import ../rules/tower { Landing }
 import ./colors { lodger_color }
 import ./layout { lodger_spot }
 import ./point { at }
-import ./shapes { Pen, cream, disc, fill, ink, oval, placed, stroke, write }
+import ./shapes { Pen, cream, disc, fill, ink, oval, placed, stroke }
 
 pub type Mood = asleep | hungry | eager | fed
 
@@ -74,8 +74,10 @@ fn draw_face(pen: Pen, face: Face, mood: Mood, beat: F64) {
 fn draw_snore(pen: Pen, beat: F64) {
   for offset in [0.0, 0.5] {
     risen = (beat * 0.3 + offset).floor_mod(1.0)
-    spot = at(24.0 + 14.0 * risen, -48.0 - 26.0 * risen)
-    write(pen, "z", spot, 14.0 + 8.0 * risen, "rgb(220 210 255 / {1.0 - risen})")
+    spot = at(22.0 + 14.0 * risen, -54.0 - 26.0 * risen)
+    size = 6.0 + 5.0 * risen
+    letter = "M {spot.x} {spot.y} h {size} l {-size} {size} h {size}"
+    stroke(pen, letter, 2.2, "rgb(220 210 255 / {1.0 - risen})")
   }
 }
 
