@@ -52,7 +52,7 @@ fn instruction(supper: Supper) -> Text {
 }
 
 pub view Figures(supper: Supper) {
-  live wet = supper.stairway.amount_at(:library)
+  live wet = supper.stairway.in_library()
 
   <dl class="figures">
     <div><dt>"In the pot"</dt><dd>"{supper.pot - supper.froth()}"</dd></div>

@@ -1,7 +1,7 @@
 // The froth gauge. It has a column for each size of pour, with a dot for each ladleful in the color
 // of the place where that would end up.
 import icons { Icon }
-import ./art/colors { place_color }
+import ./art/colors { library_color, moat_color, place_color }
 import ./game
 import ./rules/forecast { Prospect }
 import ./rules/lid { first_rattling_size }
@@ -21,8 +21,8 @@ pub view Gauge() {
   <figure class="gauge">
     <figcaption>
       <b>"Where each size of pour would go"</b>
-      <span><i class="dot drained" style.color={place_color(:moat(:toad))}></i>"Moat"</span>
-      <span><i class="dot spilled" style.color={place_color(:library)}></i>"Library"</span>
+      <span><i class="dot drained" style.color={moat_color}></i>"Moat"</span>
+      <span><i class="dot spilled" style.color={library_color}></i>"Library"</span>
     </figcaption>
     <ol>
       for size in 1..=@limit {
@@ -53,7 +53,7 @@ view Column(size: Size, prospect: Prospect?, froth: Size, rattles: Bool) {
         <i
           class="dot"
           class.drained={place is :moat(_)}
-          class.spilled={place == :library}
+          class.spilled={place is :library(_)}
           style.color={place_color(place)}
         ></i>
       }

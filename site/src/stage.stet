@@ -3,10 +3,13 @@ import browser
 import ./art/scene
 import ./controls { HoldArea }
 import ./game
+import ./rules/forecast
 import ./rules/night { Night }
 
 // Sharper than this costs a phone more than it shows.
 const highest_pixel_ratio = 2.0
+
+live coming = forecast.still_to_land(game.supper)
 
 pub view Stage() {
   <HoldArea class="stage" role="img" aria-label="The witch’s tower">
@@ -33,6 +36,7 @@ fn paint_action(canvas: HTMLCanvasElement) {
     _ = match_screen(canvas)
     scene.draw_frame(pen, scene.Frame {
       supper: game.supper,
+      coming: @coming,
       tick_fraction: game.tick_fraction,
       seconds: now / 1000.0,
     })

@@ -4,7 +4,7 @@ import ./rules/stairway { Place }
 pub fn place_name(place: Place) -> Str {
   match place {
     :bowl(landing) => landing.lodger
-    :library => "Library"
+    :library(_) => "Library"
     :moat(_) => "Moat"
     :rafters => "Rafters"
   }

@@ -2,6 +2,9 @@
 import ../rules/stairway { Place }
 import ../rules/tower { Landing }
 
+pub const library_color: Literal = "#ff4d4d"
+pub const moat_color: Literal = "#78a5f0"
+
 pub table lodger_color(landing: Landing) -> Literal {
   :cat      => "#ff9f45"
   :owl      => "#ffe066"
@@ -17,8 +20,8 @@ pub table lodger_color(landing: Landing) -> Literal {
 pub fn place_color(place: Place) -> Literal {
   match place {
     :bowl(landing) => lodger_color(landing)
-    :library => "#ff4d4d"
-    :moat(_) => "#5b83c7"
+    :library(_) => library_color
+    :moat(_) => moat_color
     :rafters => "#9a93b5"
   }
 }

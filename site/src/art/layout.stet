@@ -40,6 +40,19 @@ pub fn lodger_spot(landing: Landing) -> Point {
 // The middle of the bowl's rim. It hangs below its lodger.
 pub fn bowl_spot(landing: Landing) -> Point { lodger_spot(landing) + at(0.0, 22.0) }
 
+// The way from a dead end's landing, out through the wall and down into the moat.
+pub fn drain(landing: Landing) -> List<Point> {
+  stairs = flight(landing)
+  spout = at(stairs.end + 76.0 * stairs.heading(), stairs.foot.y + 8.0)
+  outside = at(spout.x.clamp(8.0, width - 8.0), spout.y)
+  [stairs.edge()] + arc(outside, at(outside.x + 6.0 * stairs.heading(), ground + 28.0), 20.0)
+}
+
+// The way across a gap and down into the library.
+pub fn library_fall(landing: Landing) -> List<Point> {
+  arc(flight(landing).edge(), library_mouth - at(0.0, 24.0), 26.0) + [library_mouth + at(0.0, 80.0)]
+}
+
 pub const spiral_center = 490.0
 const spiral_radius = 125.0
 const spiral_start = pi - 0.9

@@ -1,6 +1,7 @@
 // Puts the picture together, and fits it to a canvas of any size.
 import browser
 import ../rules/night { Night }
+import ../rules/stairway { Place }
 import ../rules/supper { Supper }
 import ../rules/tower { Landing }
 import ./bowls
@@ -13,6 +14,7 @@ import ./shapes { Pen }
 import ./sky
 import ./soup
 import ./stairs
+import ./trails
 
 // Sets the pen so that the whole tower is in view, centered, at the largest size that fits.
 fn fit(pen: Pen) {
@@ -31,13 +33,15 @@ pub fn draw_backdrop(pen: Pen, night: Night) {
   stairs.draw(pen, night)
 }
 
-// What one frame shows. `seconds` only drives ornaments, such as the flames.
-pub data Frame { supper: Supper, tick_fraction: F64, seconds: F64 }
+// What one frame shows. `coming` has a place for each ladleful that's forecast to land, and
+// `seconds` only drives ornaments, such as the flames.
+pub data Frame { supper: Supper, coming: List<Place>, tick_fraction: F64, seconds: F64 }
 
 // Everything that moves, on a clear canvas that lies over the backdrop.
 pub fn draw_frame(pen: Pen, frame: Frame) {
   pen.reset()
   fit(pen)
+  if frame.supper.lid.is_down() { trails.draw_ribbons(pen, frame.coming, 50.0 * frame.seconds) }
   cauldron.draw(pen, frame.supper, frame.seconds)
   for landing in Landing.all {
     lodgers.draw(pen, landing, mood(frame, landing), frame.seconds)
@@ -47,11 +51,13 @@ pub fn draw_frame(pen: Pen, frame: Frame) {
   for surge in frame.supper.stairway.surges {
     soup.draw_surge(pen, surge, frame.tick_fraction, frame.seconds)
   }
+
+  trails.draw_counts(pen, frame.coming, "+")
 }
 
 fn mood(frame: Frame, landing: Landing) -> lodgers.Mood {
   supper = frame.supper
   if supper.night().appetite(landing) == 0 { return :asleep }
   if supper.still_wants(landing) == 0 { return :fed }
-  if supper.stairway.surges.any(surge => surge.staircase == landing) { :eager } else { :hungry }
+  if frame.coming.has(:bowl(landing)) { :eager } else { :hungry }
 }

@@ -15,7 +15,11 @@ pub fn draw(pen: Pen, night: Night) {
   for landing in Landing.all {
     if landing != top { draw_steps(pen, flight(landing)) }
     draw_floor(pen, flight(landing).foot, flight(landing).end)
-    if fork_at(landing) is some(fork) { draw_fork(pen, night, landing, fork) }
+    if fork_at(landing) is some(fork) {
+      draw_fork(pen, night, landing, fork)
+    } else {
+      draw_gutter(pen, landing)
+    }
   }
 }
 
@@ -67,4 +71,11 @@ fn draw_fork(pen: Pen, night: Night, landing: Landing, fork: Fork) {
 
   plank = (16.0 + F64(Int(fork.usual_shape.gap) - shape.gap) / 7.0).clamp(2.0, 36.0)
   line(pen, [far_side, far_side - at(plank * stairs.heading(), 0.0)], 5.0, "#e8b94f")
+}
+
+fn draw_gutter(pen: Pen, landing: Landing) {
+  way = layout.drain(landing)
+  below = at(0.0, 6.0)
+  line(pen, [way[0] + below, way[1] + below], 11.0, "#3d7f78")
+  line(pen, [way[0] + at(0.0, 2.0), way[1] + at(0.0, 2.0)], 3.0, "#7cc4b4")
 }

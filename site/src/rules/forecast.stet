@@ -9,6 +9,11 @@ pub fn outcome(supper: Supper) -> Stairway {
   settled(future.stairway)
 }
 
+// Where each ladleful that's now froth or on the stairs would end up, in that outcome.
+pub fn still_to_land(supper: Supper) -> List<Place> {
+  outcome(supper).rests[supper.stairway.rests.size..].map(rest => rest.place)
+}
+
 // What a pour of one size would do. `places` says where each of its ladlefuls would end up. It can
 // also wet the library with other soup, by sweeping that up or by filling a bowl ahead of it.
 pub data Prospect { size: Size, places: List<Place>, wets_library: Bool }
@@ -23,14 +28,14 @@ pub fn prospects(supper: Supper) -> List<Prospect> {
   }
 
   pour = future.stairway.pours.size
-  wet_anyway = settled(future.stairway).amount_at(:library)
+  wet_anyway = settled(future.stairway).in_library()
   while future.lid.is_down() {
     size = future.froth()
     outcomes = hold_through(edit future, size)
     found.push(Prospect {
       size,
       places: outcomes[outcomes.size / 2].places_of(pour),
-      wets_library: outcomes.any(it => it.amount_at(:library) > wet_anyway),
+      wets_library: outcomes.any(it => it.in_library() > wet_anyway),
     })
   }
 

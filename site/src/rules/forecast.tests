@@ -40,6 +40,14 @@ test "a prospect allows for overtaking a trickle that's still on the stairs" {
   expect prospects(supper)[9].places.has(:bowl(:dragon))
 }
 
+test "what's still to land is the froth and the soup on the stairs, and not what has landed" {
+  var supper = played(:monday, [[1]])
+  hold_for(edit supper, 2)
+  supper.release()
+  hold_for(edit supper, 1)
+  expect still_to_land(supper) == [:bowl(:cat), :bowl(:cat), :bowl(:cat)]
+}
+
 type PourSize = Int where 1 <= it <= 10
 
 // Each pour is followed by a pause of so many ticks.
@@ -69,11 +77,11 @@ test "what's forecast at the moment of letting go is what happens" (
 
 fn expect_honest_warnings(night: Night, pours: [(PourSize, u8)]) {
   var supper = after(night, pours)
-  wet_anyway = outcome(supper).amount_at(:library)
+  wet_anyway = outcome(supper).in_library()
   supper.press()
   warned = wet_sizes(supper)
   while supper.lid.is_down() {
-    expect warned.has(supper.froth()) or outcome(supper).amount_at(:library) <= wet_anyway
+    expect warned.has(supper.froth()) or outcome(supper).in_library() <= wet_anyway
     _ = supper.tick()
   }
 }

@@ -4,8 +4,16 @@ import ./night { Night }
 import ./surge { Surge, ladlefuls_from, ladlefuls_in }
 import ./tower { Landing, fork_at }
 
-// Where a ladleful can end up. `moat` says which dead end it drained from.
-pub type Place = bowl(Landing) | library | moat(Landing) | rafters
+// Where a ladleful can end up. `library` and `moat` say which landing it fell from.
+pub type Place = bowl(Landing) | library(Landing) | moat(Landing) | rafters
+
+// The staircases that a ladleful came down to get here.
+pub fn Place.route(self) -> List<Landing> {
+  match self {
+    :bowl(landing) | :library(landing) | :moat(landing) => landing.route()
+    :rafters => []
+  }
+}
 
 // One ladleful that has come to rest, and the number of the pour that it came from.
 pub data Rest { pour: Int, place: Place }
@@ -46,6 +54,8 @@ pub fn Stairway.places_of(self, pour: Int) -> List<Place> {
 
   @rests.filter(rest => rest.pour == pour).map(rest => rest.place)
 }
+
+pub fn Stairway.in_library(self) -> Size { @rests.count(rest => rest.place is :library(_)) }
 
 pub fn Stairway.is_still(self) -> Bool { @surges.is_empty() }
 
@@ -117,7 +127,7 @@ fn arrive(surge: Surge, night: Night, edit starting: List<Surge>, edit rests: Li
     send_down(edit starting, turning, fork.corner, surge.speed / 2)
     match fork.beyond {
       :stairs(staircase) => send_down(edit starting, leaping, staircase, surge.speed)
-      :library => lay_down(edit rests, leaping, :library)
+      :library => lay_down(edit rests, leaping, :library(landing))
     }
   } else {
     lay_down(edit rests, turning, :moat(landing))

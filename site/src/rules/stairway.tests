@@ -27,8 +27,8 @@ test "what a dead end's bowl can't hold drains into the moat" {
 }
 
 test "soup that leaps the hedgehog's gap lands in the library" {
-  expect settled(:monday, [10]).amount_at(:library) == 0
-  expect settled(:monday, [12]).amount_at(:library) > 0
+  expect settled(:monday, [10]).in_library() == 0
+  expect settled(:monday, [12]).in_library() > 0
 }
 
 test "the same surge divides differently on a landing of another shape" {

@@ -28,7 +28,7 @@ pub fn Supper.still_wants(self, landing: Landing) -> Size {
 
 pub fn Supper.is_everyone_fed(self) -> Bool { Landing.all.all(it => @still_wants(it) == 0) }
 
-pub fn Supper.is_library_dry(self) -> Bool { @stairway.amount_at(:library) == 0 }
+pub fn Supper.is_library_dry(self) -> Bool { @stairway.in_library() == 0 }
 
 pub fn Supper.can_press(self) -> Bool { @lid == :resting and @pot > 0 and not @is_everyone_fed() }
 
@@ -96,7 +96,7 @@ pub type Stars = Int where 0 <= it <= 3
 pub fn Supper.stars(self) -> Stars {
   claim (result >= 1) == every landing: Landing { @served(landing) == @night().appetite(landing) }
   claim if result >= 2 {
-    every rest in @stairway.rests { rest.place != :library }
+    every rest in @stairway.rests { rest.place is not :library(_) }
   }
 
   if not @is_everyone_fed() { return 0 }

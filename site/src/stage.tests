@@ -1,0 +1,41 @@
+import test_tabs { BrowserTab, TestColor, wait }
+import ./art/point { at }
+import ./art/trails { count_spot }
+import ./rules/stairway { Place }
+import ./tabs { color_in_picture, is_soup, open_game, pour, time_for }
+
+with test_tabs
+
+// The color at the edge of the count that's drawn for a place, clear of its digits.
+fn count_color(tab: BrowserTab, place: Place) -> TestColor {
+  color_in_picture(tab, count_spot(place) + at(0.0, -14.0))
+}
+
+const toad_green = TestColor { r: 0x6f, g: 0xd6, b: 0x6f, a: 255 }
+const library_red = TestColor { r: 0xff, g: 0x4d, b: 0x4d, a: 255 }
+
+test "while the lid is held, the tower marks where letting go would send the soup" {
+  tab = open_game()
+  tab.key_down("space")
+  wait(time_for(6))
+  expect count_color(tab, :bowl(:toad)) == toad_green
+  expect count_color(tab, :library(:hedgehog)) != library_red
+  expect is_soup(color_in_picture(tab, at(440.0, 561.0)))
+
+  wait(1200ms)
+  expect count_color(tab, :bowl(:toad)) != toad_green
+  expect count_color(tab, :library(:hedgehog)) == library_red
+  expect not is_soup(color_in_picture(tab, at(440.0, 561.0)))
+}
+
+test "a surge is drawn where it has got to" {
+  tab = open_game()
+  pour(tab, 10)
+
+  // Ten ladlefuls take 105 ticks to reach the cat's edge, and cover about 6 units in each.
+  on_landing = at(490.0, 463.0)
+  wait(1500ms)
+  expect not is_soup(color_in_picture(tab, on_landing))
+  wait(650ms)
+  expect is_soup(color_in_picture(tab, on_landing))
+}
