@@ -1,5 +1,7 @@
 // The supper that's being played, and the clock that drives it.
+import ./effects
 import ./rules/lid { ticks_a_second }
+import ./rules/news
 import ./rules/supper { Supper }
 
 // A hidden or stalled tab gets no frames. Counting a long gap as a short one pauses the game, so
@@ -18,14 +20,21 @@ var grip: Grip? = none
 var spare_ms = 0.0
 pub live tick_fraction = @spare_ms / tick_ms
 
+// Makes a change to the supper, and shows whatever came of it.
+fn change(make_change: fn(edit Supper)) {
+  before = copy @supper
+  make_change(edit @supper)
+  for item in news.between(before, @supper) { effects.show(item) }
+}
+
 pub fn press(grip: Grip) {
   if not @supper.can_press() { return }
-  @supper.press()
+  change(supper => supper.press())
   @grip = grip
 }
 
 pub fn release(grip: Grip) {
-  if @grip == grip { @supper.release() }
+  if @grip == grip { change(supper => supper.release()) }
 }
 
 // The browser took this grip away, and the player never chose to pour.
@@ -51,7 +60,7 @@ task keep_time {
     last_frame = now
     while @spare_ms >= tick_ms {
       @spare_ms -= tick_ms
-      _ = @supper.tick()
+      change(supper => supper.tick())
     }
   }
 }

@@ -2,6 +2,7 @@
 import browser
 import ./art/scene
 import ./controls { HoldArea }
+import ./effects
 import ./game
 import ./rules/forecast
 import ./rules/night { Night }
@@ -37,6 +38,7 @@ fn paint_action(canvas: HTMLCanvasElement) {
     scene.draw_frame(pen, scene.Frame {
       supper: game.supper,
       coming: @coming,
+      splashes: effects.in_the_air,
       tick_fraction: game.tick_fraction,
       seconds: now / 1000.0,
     })

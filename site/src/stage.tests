@@ -39,3 +39,14 @@ test "a surge is drawn where it has got to" {
   wait(650ms)
   expect is_soup(color_in_picture(tab, on_landing))
 }
+
+test "soup that reaches the library leaves a stain there" {
+  tab = open_game()
+  first_blot = at(500.0, 884.0)
+  pour(tab, 12)
+  wait(6s)
+  expect is_soup(color_in_picture(tab, first_blot))
+  tab.reload()
+  wait(100ms)
+  expect not is_soup(color_in_picture(tab, first_blot))
+}

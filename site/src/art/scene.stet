@@ -13,6 +13,7 @@ import ./lodgers
 import ./shapes { Pen }
 import ./sky
 import ./soup
+import ./splashes { Splash }
 import ./stairs
 import ./trails
 
@@ -35,12 +36,19 @@ pub fn draw_backdrop(pen: Pen, night: Night) {
 
 // What one frame shows. `coming` has a place for each ladleful that's forecast to land, and
 // `seconds` only drives ornaments, such as the flames.
-pub data Frame { supper: Supper, coming: List<Place>, tick_fraction: F64, seconds: F64 }
+pub data Frame {
+  supper: Supper,
+  coming: List<Place>,
+  splashes: List<Splash>,
+  tick_fraction: F64,
+  seconds: F64,
+}
 
 // Everything that moves, on a clear canvas that lies over the backdrop.
 pub fn draw_frame(pen: Pen, frame: Frame) {
   pen.reset()
   fit(pen)
+  splashes.draw_stains(pen, frame.supper.stairway)
   if frame.supper.lid.is_down() { trails.draw_ribbons(pen, frame.coming, 50.0 * frame.seconds) }
   cauldron.draw(pen, frame.supper, frame.seconds)
   for landing in Landing.all {
@@ -53,6 +61,7 @@ pub fn draw_frame(pen: Pen, frame: Frame) {
   }
 
   trails.draw_counts(pen, frame.coming, "+")
+  for splash in frame.splashes { splashes.draw(pen, splash) }
 }
 
 fn mood(frame: Frame, landing: Landing) -> lodgers.Mood {

@@ -23,7 +23,7 @@ pub data Prospect { size: Size, places: List<Place>, wets_library: Bool }
 pub fn prospects(supper: Supper) -> List<Prospect> {
   var future = copy supper, found = List<Prospect>()
   if not future.lid.is_down() {
-    while future.is_stirring() { _ = future.tick() }
+    while future.is_stirring() { future.tick() }
     future.press()
   }
 
@@ -49,7 +49,7 @@ fn hold_through(edit supper: Supper, size: Size) -> List<Stairway> {
   while supper.froth() == size {
     if not is_decided { outcomes.push(outcome(supper)) }
     is_decided = supper.stairway.is_still()
-    _ = supper.tick()
+    supper.tick()
   }
 
   outcomes

@@ -82,7 +82,7 @@ fn expect_honest_warnings(night: Night, pours: [(PourSize, u8)]) {
   warned = wet_sizes(supper)
   while supper.lid.is_down() {
     expect warned.has(supper.froth()) or outcome(supper).in_library() <= wet_anyway
-    _ = supper.tick()
+    supper.tick()
   }
 }
 

@@ -3,7 +3,7 @@ import ./night { Night }
 import ./supper { Supper }
 
 pub fn pass(edit supper: Supper, ticks: Int) {
-  for _ in 0..ticks { _ = supper.tick() }
+  for _ in 0..ticks { supper.tick() }
 }
 
 // Holds the lid until it's halfway through the time that gives this many ladlefuls.
@@ -13,7 +13,7 @@ pub fn hold_for(edit supper: Supper, ladlefuls: Size) {
 }
 
 pub fn let_settle(edit supper: Supper) {
-  while not supper.stairway.is_still() { _ = supper.tick() }
+  while not supper.stairway.is_still() { supper.tick() }
 }
 
 // Plays each group of pours with 0.4 seconds between them, and lets the stairs clear after it.

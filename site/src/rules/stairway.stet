@@ -7,6 +7,16 @@ import ./tower { Landing, fork_at }
 // Where a ladleful can end up. `library` and `moat` say which landing it fell from.
 pub type Place = bowl(Landing) | library(Landing) | moat(Landing) | rafters
 
+// Lists show the bowls first, and the waste after them.
+pub fn Place.rank(self) -> Int {
+  match self {
+    :bowl(landing) => Int(landing)
+    :library(_) => Landing.all.size
+    :moat(_) => Landing.all.size + 1
+    :rafters => Landing.all.size + 2
+  }
+}
+
 // The staircases that a ladleful came down to get here.
 pub fn Place.route(self) -> List<Landing> {
   match self {
@@ -17,9 +27,6 @@ pub fn Place.route(self) -> List<Landing> {
 
 // One ladleful that has come to rest, and the number of the pour that it came from.
 pub data Rest { pour: Int, place: Place }
-
-// What a surge did at a landing. At a dead end, `split.turning` is what went down the drain.
-pub data Arrival { landing: Landing, split: Split }
 
 // `pours` has the size of each pour so far, and a pour's number is its position there.
 pub type Stairway {
@@ -52,7 +59,7 @@ pub fn Stairway.places_of(self, pour: Int) -> List<Place> {
   // Once the stairs are clear, there's a place for every ladleful that was poured.
   claim if @is_still() { result.size == (@pours.get(pour) else 0) }
 
-  @rests.filter(rest => rest.pour == pour).map(rest => rest.place)
+  @rests.filter(rest => rest.pour == pour).map(rest => rest.place).sorted_by(it => it.rank())
 }
 
 pub fn Stairway.in_library(self) -> Size { @rests.count(rest => rest.place is :library(_)) }
@@ -74,11 +81,11 @@ pub fn Stairway.spatter_rafters(edit self, ladlefuls: Size) {
   @pours.push(ladlefuls)
 }
 
-pub fn Stairway.tick(edit self) -> List<Arrival> {
+pub fn Stairway.tick(edit self) {
   claim @pours == old @pours and @night == old @night
 
   moved = surge.run(@surges)
-  var running = List<Surge>(), starting = List<Surge>(), arrivals = List<Arrival>()
+  var running = List<Surge>(), starting = List<Surge>()
   for at, next in moved {
     invariant ladlefuls_in(running) + ladlefuls_in(starting) + @rests.size
       == ladlefuls_in(moved[..at]) + old @rests.size
@@ -90,20 +97,18 @@ pub fn Stairway.tick(edit self) -> List<Arrival> {
     invariant no_bowl_overflows(@night, @rests)
 
     if next.has_arrived() {
-      split = arrive(next, @night, edit starting, edit @rests)
-      arrivals.push(Arrival { landing: next.staircase, split })
+      arrive(next, @night, edit starting, edit @rests)
     } else {
       running.push(next)
     }
   }
 
   @surges = running + starting
-  arrivals
 }
 
 // Shares a surge out at its landing, adding to the surges that are `starting` on lower staircases
 // and to the soup that's at rest.
-fn arrive(surge: Surge, night: Night, edit starting: List<Surge>, edit rests: List<Rest>) -> Split {
+fn arrive(surge: Surge, night: Night, edit starting: List<Surge>, edit rests: List<Rest>) {
   proved require no_bowl_overflows(night, rests)
   claim no_bowl_overflows(night, rests)
   claim ladlefuls_in(starting) + rests.size
@@ -132,8 +137,6 @@ fn arrive(surge: Surge, night: Night, edit starting: List<Surge>, edit rests: Li
   } else {
     lay_down(edit rests, turning, :moat(landing))
   }
-
-  split
 }
 
 fn split_at(surge: Surge, night: Night, room: Size) -> Split {
@@ -158,5 +161,5 @@ fn lay_down(edit rests: List<Rest>, soup: [Int], place: Place) {
 pub fn Stairway.settle(edit self) {
   claim @is_still() and @pours == old @pours
 
-  while not @is_still() { _ = @tick() }
+  while not @is_still() { @tick() }
 }

@@ -45,21 +45,23 @@ test "an overtaken trickle is carried farther than either surge would go alone" 
 
   var stairway = Stairway(:thursday)
   stairway.pour(4)
-  for _ in 0..110 { _ = stairway.tick() }
+  for _ in 0..110 { stairway.tick() }
   stairway.pour(10)
   stairway.settle()
   expect stairway.amount_at(:bowl(:dragon)) == 10
   expect stairway.rests.count(rest => rest == Rest { pour: 0, place: :bowl(:dragon) }) == 4
 }
 
-test "a tick reports how each surge divided" {
-  var stairway = Stairway(:monday), arrivals = List<Arrival>()
+test "each ladleful is laid to rest in the tick when it gets there" {
+  var stairway = Stairway(:monday), landed = List<List<Place>>()
   stairway.pour(3)
-  while not stairway.is_still() { arrivals.append(stairway.tick()) }
-  expect arrivals == [
-    Arrival { landing: :cat, split: Split { leaping: 0, served: 2, turning: 1 } },
-    Arrival { landing: :owl, split: Split { leaping: 0, served: 1, turning: 0 } },
-  ]
+  while not stairway.is_still() {
+    before = stairway.rests.size
+    stairway.tick()
+    if stairway.rests.size > before { landed.push(stairway.rests[before..].map(it => it.place)) }
+  }
+
+  expect landed == [[:bowl(:cat), :bowl(:cat)], [:bowl(:owl)]]
 }
 
 type PourSize = Int where 1 <= it <= 16
@@ -72,12 +74,12 @@ test "however pours overlap, none passes through another, and all soon come to r
   for (ladlefuls, pause) in pours {
     stairway.pour(ladlefuls)
     for _ in 0..=pause {
-      _ = stairway.tick()
+      stairway.tick()
       expect leaders_come_first(stairway.surges)
     }
   }
 
-  for _ in 0..750 { _ = stairway.tick() }
+  for _ in 0..750 { stairway.tick() }
   expect stairway.is_still()
   expect stairway.rests.size == pours.sum(pour => pour.0)
 }

@@ -1,7 +1,7 @@
 // One night's game: the pot, its lid, and the stairs below.
 import ./lid { Lid, keeps_warning }
 import ./night { Night }
-import ./stairway { Arrival, Stairway }
+import ./stairway { Stairway }
 import ./surge { ladlefuls_in }
 import ./tower { Landing }
 
@@ -66,13 +66,13 @@ pub fn Supper.simmer_down(edit self) {
   if @lid.is_down() { @lid = :resting }
 }
 
-pub fn Supper.tick(edit self) -> List<Arrival> {
+pub fn Supper.tick(edit self) {
   claim keeps_warning(old @lid, @lid)
 
   // Waiting costs no soup, except in the tick when the lid comes off.
   claim @pot == old @pot or (old @lid is :rattling(_) and @lid is :off(_))
 
-  arrivals = @stairway.tick()
+  @stairway.tick()
   next = @lid.next(@night().lid_limit)
   if @lid.is_down() and @is_everyone_fed() {
     // Nobody wants this froth now, and the player shouldn't be made to pour it.
@@ -85,8 +85,6 @@ pub fn Supper.tick(edit self) -> List<Arrival> {
   } else {
     @lid = next
   }
-
-  arrivals
 }
 
 pub type Stars = Int where 0 <= it <= 3

@@ -85,7 +85,7 @@ test "however it's played, a full second of rattling comes before any soup hits 
       :wait(ticks) => for _ in 0..ticks {
         rattled = if supper.lid is :rattling(_) { rattled + 1 } else { 0 }
         before = supper.stairway.amount_at(:rafters)
-        _ = supper.tick()
+        supper.tick()
         if supper.stairway.amount_at(:rafters) > before { expect rattled >= 50 }
       }
     }

@@ -9,7 +9,13 @@ const inertia = 32
 
 // `soup` has an item for each ladleful, front first, and that's the number of the pour it came
 // from. `distance` is how far down its staircase the surge has run.
-pub data Surge { staircase: Landing, soup: List<Int>, speed: Size, distance: Size = 0 }
+pub data Surge {
+  staircase: Landing,
+  soup: List<Int>,
+  speed: Size,
+  distance: Size = 0,
+  has_just_overtaken: Bool = false,
+}
 
 pub fn Surge.depth(self) -> Size { @soup.size }
 
@@ -32,7 +38,7 @@ fn Surge.moved_on(self) -> Surge {
   claim result.soup == @soup and result.staircase == @staircase
 
   speed = @speed + (pace(@depth(), @staircase) - @speed) / inertia
-  Surge { ..self, speed, distance: @distance + speed }
+  Surge { ..self, speed, distance: @distance + speed, has_just_overtaken: false }
 }
 
 // The slow soup is pushed along in front, so it's the first to leap at the next gap.
@@ -40,7 +46,12 @@ fn Surge.swept_up_by(self, chaser: Surge) -> Surge {
   claim result.soup == @soup + chaser.soup
   claim result.speed >= @speed and result.speed >= chaser.speed
 
-  Surge { ..self, soup: @soup + chaser.soup, speed: max(@speed, chaser.speed) }
+  Surge {
+    ..self,
+    soup: @soup + chaser.soup,
+    speed: max(@speed, chaser.speed),
+    has_just_overtaken: true,
+  }
 }
 
 pub spec fn ladlefuls_in(surges: [Surge]) -> Int { surges.sum(surge => surge.soup.size) }

@@ -19,8 +19,15 @@ test "a fast surge overtakes a slow one, and pushes it along in front" {
 
   // The chaser gains 860 - 284 a tick, so it needs nine ticks.
   expect after(8, [slow, poured(2, 10)]).size == 2
-  expect after(9, [slow, poured(2, 10)])
-    == [Surge { staircase: top, soup: [1, 1] + List.filled(10, 2), speed: 860, distance: 7556 }]
+  expect after(9, [slow, poured(2, 10)]) == [
+    Surge {
+      staircase: top,
+      soup: [1, 1] + List.filled(10, 2),
+      speed: 860,
+      distance: 7556,
+      has_just_overtaken: true,
+    },
+  ]
 }
 
 test "a slow surge falls behind a fast one" {
