@@ -6,6 +6,7 @@
   color-scheme: dark;
   --font-heading: "Iowan Old Style", "Palatino Linotype", Palatino, Georgia, serif;
   --radius: 10px;
+  --side: 1.25rem;
   --panel: #181128;
   --well: #0f0a1c;
   --edge: #392c57;
@@ -28,16 +29,16 @@ body { margin: 0; background: var(--panel); }
   --card: var(--panel);
   --popover: var(--panel);
   display: grid;
-  grid-template: "stage header" auto "stage desk" minmax(0, 1fr) / minmax(0, 1fr) clamp(22rem, 33vw, 30rem);
+  grid-template: "stage header" auto "stage week" auto "stage story" auto "stage desk" minmax(0, 1fr) / minmax(0, 1fr) clamp(22rem, 33vw, 30rem);
   height: 100dvh;
   background: var(--panel);
   color: var(--cream);
 }
 
-.game > header { grid-area: header; display: flex; align-items: center; padding: 0.9rem 1.25rem 0.4rem; }
+.game > header { grid-area: header; display: flex; align-items: center; padding: 0.7rem var(--side) 0.5rem; }
 h1 { margin: 0 auto 0 0; color: var(--soup); font-size: 1.5rem; white-space: nowrap; }
 
-.desk { grid-area: desk; display: flex; flex-direction: column; gap: 0.8rem; padding: 0 1.25rem 1rem; overflow-y: auto; }
+.desk { grid-area: desk; display: flex; flex-direction: column; gap: 0.8rem; margin: 0; padding: 0 var(--side) 1rem; overflow-y: auto; }
 
 .stage, .hold-area { user-select: none; -webkit-user-select: none; -webkit-touch-callout: none; -webkit-tap-highlight-color: transparent; }
 .stage { grid-area: stage; position: relative; background: #0f0d29; cursor: pointer; touch-action: pan-y pinch-zoom; }

@@ -1,9 +1,13 @@
+// Lid on the Cauldron. This file lays out the page, and routes its keys.
+import icons { Icon }
+import widgets/tabs
 import widgets/tooltips
-import ./controls { Figures, HoldButton }
+import ./controls { Advice, Figures, HoldButton }
 import ./game
 import ./gauge { Gauge }
 import ./orders { Orders }
 import ./stage { Stage }
+import ./week { Story, Week }
 
 view Page() {
   <main
@@ -11,14 +15,27 @@ view Page() {
     on.keydown={if event.key == " " { controls.key_down(event) }}
     on.keyup={if event.key == " " { controls.key_up(event) }}
   >
-    <header><h1>"Lid on the Cauldron"</h1></header>
+    <header>
+      <h1>"Lid on the Cauldron"</h1>
+      <button
+        class="ghost icon"
+        aria-label="Start over"
+        data-tip="Start over"
+        on.click={game.begin(game.supper.night())}
+      >
+        <Icon name={icons.rotate_ccw}/>
+      </button>
+    </header>
+    <Week/>
+    <Story night={game.supper.night()}/>
     <Stage/>
-    <div class="desk">
+    <tabs.Panel id="week" class="desk">
       <Gauge/>
       <HoldButton/>
+      <Advice/>
       <Figures supper={game.supper}/>
       <Orders supper={game.supper}/>
-    </div>
+    </tabs.Panel>
     <tooltips.Tooltips/>
   </main>
 }

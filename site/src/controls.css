@@ -30,3 +30,5 @@
 .figures dd { margin: 0; font-size: 1.25rem; font-weight: 700; font-variant-numeric: tabular-nums; }
 .figures small { color: var(--dim); font-size: 0.85rem; font-weight: 400; }
 .wet dd { color: var(--alarm); }
+
+.advice { margin: 0; color: var(--dim); font-size: 0.85rem; text-align: center; }

@@ -1,5 +1,6 @@
 // The ways to hold the lid, and the figures that go with them.
 import ./game
+import ./rules/forecast { Outlook }
 import ./rules/supper { Supper }
 
 // Anything inside this holds the lid while it's pressed. Having `on.pointermove` makes it follow
@@ -48,6 +49,20 @@ fn instruction(supper: Supper) -> Text {
     :resting if supper.can_press() => "Hold the lid"
     :resting if supper.is_everyone_fed() => "Every bowl is full"
     :resting => "The pot is empty"
+  }
+}
+
+pub view Advice() {
+  <p class="advice" role="status">{advice(game.supper, game.outlook)}</p>
+}
+
+fn advice(supper: Supper, outlook: Outlook) -> Str {
+  if supper.lid is :rattling(_) { return "Let go, or the lid will blow off." }
+  if supper.lid is :off(_) { return "That froth is on the rafters now." }
+  match outlook {
+    :enough_on_its_way => "That’s enough for everyone."
+    :too_little_left => "There isn’t enough left to fill every bowl."
+    :more_to_pour => "Hold this button, the tower or the space bar."
   }
 }
 

@@ -1,5 +1,5 @@
 import test_tabs { css, wait }
-import ./tabs { figures, open_game, pour, time_for }
+import ./player { figures, open_game, pour, time_for }
 
 with test_tabs
 
@@ -80,4 +80,18 @@ test "soup in the library is counted" {
   pour(tab, 12)
   wait(5s)
   expect figures(tab) == ["24", "1 / par 4", "5 spilled"]
+}
+
+test "the advice says when enough is on its way, and when too little is left" {
+  tab = open_game()
+  for size in [7, 7, 4] {
+    expect tab.is_visible("Hold this button, the tower or the space bar.")
+    pour(tab, size)
+  }
+
+  expect tab.is_visible("That’s enough for everyone.")
+  tab.click("Start over")
+  pour(tab, 14)
+  pour(tab, 14)
+  expect tab.is_visible("There isn’t enough left to fill every bowl.")
 }

@@ -21,6 +21,8 @@ pub fn show(news: News) {
   }
 }
 
+pub fn clear() { @in_the_air = [] }
+
 fn add(kind: Kind) { @in_the_air.push(Splash { kind }) }
 
 task fade {

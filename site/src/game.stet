@@ -1,12 +1,16 @@
 // The supper that's being played, and the clock that drives it.
 import ./effects
+import ./rules/forecast
 import ./rules/lid { ticks_a_second }
 import ./rules/news
+import ./rules/night { Night }
 import ./rules/supper { Supper }
 
 // A hidden or stalled tab gets no frames. Counting a long gap as a short one pauses the game, so
 // the lid's rattle can't go by unseen.
 const longest_frame_ms = 100.0
+
+const deepest_trickle = 7
 
 const tick_ms = 1000.0 / F64(ticks_a_second)
 
@@ -15,6 +19,15 @@ pub type Grip = key(Text) | pointer(Int)
 
 pub var supper = Supper(:monday)
 var grip: Grip? = none
+
+pub live outlook = forecast.outlook(@supper)
+
+// Once there's nothing left to decide, the last trickles are hurried along.
+live clock_rate = if @is_dawdling { 2.5 } else { 1.0 }
+
+live is_dawdling = @supper.lid == :resting
+  and (@outlook == :enough_on_its_way or @supper.pot == 0)
+  and @supper.stairway.surges.all(surge => surge.depth() <= deepest_trickle)
 
 // The time since the last tick, by which the picture moves soup on between ticks.
 var spare_ms = 0.0
@@ -25,6 +38,11 @@ fn change(make_change: fn(edit Supper)) {
   before = copy @supper
   make_change(edit @supper)
   for item in news.between(before, @supper) { effects.show(item) }
+}
+
+pub fn begin(night: Night) {
+  @supper = Supper(night)
+  effects.clear()
 }
 
 pub fn press(grip: Grip) {
@@ -56,7 +74,7 @@ task keep_time {
   var last_frame = await Window.next_frame()
   loop {
     now = await Window.next_frame()
-    @spare_ms += min(now - last_frame, longest_frame_ms)
+    @spare_ms += min(now - last_frame, longest_frame_ms) * @clock_rate
     last_frame = now
     while @spare_ms >= tick_ms {
       @spare_ms -= tick_ms

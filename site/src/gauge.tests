@@ -1,5 +1,5 @@
 import test_tabs { BrowserTab, css, wait }
-import ./tabs { open_game, pour, time_for }
+import ./player { open_game, pour, time_for }
 
 with test_tabs
 

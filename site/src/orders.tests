@@ -1,7 +1,7 @@
 import test_tabs { css, wait }
 import ./art/layout { bowl_spot }
 import ./art/point { at }
-import ./tabs { color_in_picture, is_soup, open_game, orders, pour }
+import ./player { color_in_picture, is_soup, open_game, orders, pour }
 
 with test_tabs
 

@@ -2,7 +2,7 @@ import test_tabs { BrowserTab, TestColor, wait }
 import ./art/point { at }
 import ./art/trails { count_spot }
 import ./rules/stairway { Place }
-import ./tabs { color_in_picture, is_soup, open_game, pour, time_for }
+import ./player { color_in_picture, is_soup, open_game, pour, time_for }
 
 with test_tabs
 

@@ -1,6 +1,7 @@
 // Looks ahead by playing a copy of the supper, so that a forecast follows the game's own rules.
 import ./stairway { Place, Stairway }
 import ./supper { Supper }
+import ./tower { Landing }
 
 // Where everything comes to rest if the player lets go of the lid now, and pours nothing more.
 pub fn outcome(supper: Supper) -> Stairway {
@@ -12,6 +13,16 @@ pub fn outcome(supper: Supper) -> Stairway {
 // Where each ladleful that's now froth or on the stairs would end up, in that outcome.
 pub fn still_to_land(supper: Supper) -> List<Place> {
   outcome(supper).rests[supper.stairway.rests.size..].map(rest => rest.place)
+}
+
+pub type Outlook = more_to_pour | enough_on_its_way | too_little_left
+
+// How things stand once the soup that's already poured has landed.
+pub fn outlook(supper: Supper) -> Outlook {
+  future = settled(supper.stairway)
+  wanted = Landing.all.sum(it => supper.night().appetite(it) - future.amount_at(:bowl(it)))
+  if wanted == 0 { return :enough_on_its_way }
+  if wanted > supper.pot { :too_little_left } else { :more_to_pour }
 }
 
 // What a pour of one size would do. `places` says where each of its ladlefuls would end up. It can

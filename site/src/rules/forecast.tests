@@ -48,6 +48,13 @@ test "what's still to land is the froth and the soup on the stairs, and not what
   expect still_to_land(supper) == [:bowl(:cat), :bowl(:cat), :bowl(:cat)]
 }
 
+test "the outlook turns when the pot holds less than the bowls still want" {
+  // The first leaves 6 ladlefuls for bowls that want 6, and the second 12 for bowls that want 14.
+  expect outlook(played(:monday, [[14], [8], [8]])) == :more_to_pour
+  expect outlook(played(:monday, [[14], [10]])) == :too_little_left
+  expect outlook(played(:monday, [[14], [7], [7], [4]])) == :enough_on_its_way
+}
+
 type PourSize = Int where 1 <= it <= 10
 
 // Each pour is followed by a pause of so many ticks.

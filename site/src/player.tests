@@ -1,6 +1,7 @@
 // Helpers for the tests that play in a browser tab.
 import test_tabs { BrowserTab, TestColor, css, open_tab, wait }
 import ./art/point { Point }
+import ./rules/night { Night }
 
 pub fn open_game() -> BrowserTab {
   tab = open_tab("/")
@@ -32,4 +33,8 @@ pub fn color_in_picture(tab: BrowserTab, point: Point) -> TestColor {
 
 pub fn is_soup(color: TestColor) -> Bool {
   color.g > 170 and color.g - color.b > 100 and color.g - color.r > 40
+}
+
+pub fn choose(tab: BrowserTab, night: Night) {
+  tab.click(css("[role=tab]:nth-child({Int(night) + 1})"))
 }

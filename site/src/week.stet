@@ -1,0 +1,37 @@
+// Choosing a night, and what the witch has to say about it.
+import widgets/tabs
+import ./game
+import ./rules/night { Night }
+
+pub view Week() {
+  <tabs.Tabs
+    id="week"
+    class="week"
+    aria-label="Night"
+    items={Night.all}
+    selected={game.supper.night()}
+    on.select={if value != game.supper.night() { game.begin(value) }}
+  >
+    view label(night) {
+      <span aria-hidden="true">{night.day.first_bytes(3)}</span>
+      <span class="sr-only">{night.day}</span>
+    }
+  </tabs.Tabs>
+}
+
+pub view Story(night: Night) {
+  <hgroup class="story">
+    <h2>{night.title}</h2>
+    <p>{story(night)}</p>
+  </hgroup>
+}
+
+table story(night: Night) -> Str {
+  :monday    => "The soup’s boiling over, so it may as well feed the lodgers. Hold the lid to build froth, then let go. Fill every bowl, and keep the library dry."
+  :tuesday   => "Bigger surges run faster, and leap the gaps. Take care: once a bowl is full, more soup gets past it."
+  :wednesday => "Only a huge surge reaches the far turret. Hold on while the lid rattles, but let go before it blows off."
+  :thursday  => "This lid can’t hold enough to reach the dragon. Pour a trickle of four, then at once chase it with ten, to sweep it along."
+  :friday    => "He put his planks across the wrong gaps, and now the library is an easy leap from both sides."
+  :saturday  => "The planks are gone and the lips are higher, so every fork divides differently. There’s little soup to spare."
+  :sunday    => "Nine bowls, a light lid and a hungry dragon. You’ll need everything that the week has taught you."
+}
