@@ -6,6 +6,7 @@ import ./controls { Advice, Figures, HoldButton }
 import ./game
 import ./gauge { Gauge }
 import ./orders { Orders }
+import ./report { Report }
 import ./stage { Stage }
 import ./week { Story, Week }
 
@@ -27,14 +28,18 @@ view Page() {
       </button>
     </header>
     <Week/>
-    <Story night={game.supper.night()}/>
+    if not game.supper.is_over() { <Story night={game.supper.night()}/> }
     <Stage/>
     <tabs.Panel id="week" class="desk">
-      <Gauge/>
-      <HoldButton/>
-      <Advice/>
-      <Figures supper={game.supper}/>
-      <Orders supper={game.supper}/>
+      if game.supper.is_over() {
+        <Report supper={game.supper}/>
+      } else {
+        <Gauge/>
+        <HoldButton/>
+        <Advice/>
+        <Figures supper={game.supper}/>
+        <Orders supper={game.supper}/>
+      }
     </tabs.Panel>
     <tooltips.Tooltips/>
   </main>

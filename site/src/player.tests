@@ -38,3 +38,15 @@ pub fn is_soup(color: TestColor) -> Bool {
 pub fn choose(tab: BrowserTab, night: Night) {
   tab.click(css("[role=tab]:nth-child({Int(night) + 1})"))
 }
+
+// Pours each size in turn, and lets the stairs clear after each.
+pub fn serve(tab: BrowserTab, sizes: [Int]) {
+  for size in sizes {
+    pour(tab, size)
+
+    // This is as few frames as the game can have without slowing down.
+    tab.set_frame_rate(10)
+    wait(10s)
+    tab.set_frame_rate(20)
+  }
+}

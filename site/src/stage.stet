@@ -4,6 +4,7 @@ import ./art/scene
 import ./controls { HoldArea }
 import ./effects
 import ./game
+import ./report
 import ./rules/forecast
 import ./rules/night { Night }
 
@@ -38,6 +39,7 @@ fn paint_action(canvas: HTMLCanvasElement) {
     scene.draw_frame(pen, scene.Frame {
       supper: game.supper,
       coming: @coming,
+      traced: if game.supper.is_over() { report.traced } else { [] },
       splashes: effects.in_the_air,
       tick_fraction: game.tick_fraction,
       seconds: now / 1000.0,

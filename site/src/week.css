@@ -2,6 +2,6 @@
 .week :global([role="tab"]) { flex: 1 1 0; flex-direction: column; gap: 0; min-width: 0; height: auto; margin: 0; padding: 0.3rem 0; border: 0; border-radius: 0.6rem; background: var(--muted); box-shadow: none; color: var(--dim); font-size: 0.85rem; line-height: 1.15; }
 .week :global([aria-selected="true"]) { background: #5a43a0; color: var(--cream); }
 
-.story { grid-area: story; margin: 0.8rem var(--side); }
+.story { grid-area: story; margin: 0.8rem var(--side) 0; }
 h2 { margin: 0; color: var(--gold); font-size: 1.25rem; }
 p { margin: 0.15rem 0 0; color: var(--dim); font-size: 0.9rem; line-height: 1.4; }

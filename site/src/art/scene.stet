@@ -35,10 +35,12 @@ pub fn draw_backdrop(pen: Pen, night: Night) {
 }
 
 // What one frame shows. `coming` has a place for each ladleful that's forecast to land, and
-// `seconds` only drives ornaments, such as the flames.
+// `traced` for each one that's being looked back on. `seconds` only drives ornaments, such as the
+// flames.
 pub data Frame {
   supper: Supper,
   coming: List<Place>,
+  traced: List<Place>,
   splashes: List<Splash>,
   tick_fraction: F64,
   seconds: F64,
@@ -50,6 +52,7 @@ pub fn draw_frame(pen: Pen, frame: Frame) {
   fit(pen)
   splashes.draw_stains(pen, frame.supper.stairway)
   if frame.supper.lid.is_down() { trails.draw_ribbons(pen, frame.coming, 50.0 * frame.seconds) }
+  trails.draw_ribbons(pen, frame.traced, 50.0 * frame.seconds)
   cauldron.draw(pen, frame.supper, frame.seconds)
   for landing in Landing.all {
     lodgers.draw(pen, landing, mood(frame, landing), frame.seconds)
@@ -61,6 +64,7 @@ pub fn draw_frame(pen: Pen, frame: Frame) {
   }
 
   trails.draw_counts(pen, frame.coming, "+")
+  trails.draw_counts(pen, frame.traced, "")
   for splash in frame.splashes { splashes.draw(pen, splash) }
 }
 

@@ -1,0 +1,82 @@
+import test_tabs { BrowserTab, css, wait }
+import ./art/point { at }
+import ./art/trails { count_spot }
+import ./player { color_in_picture, figures, open_game, pour, serve }
+
+with test_tabs
+
+fn verdict_shown(tab: BrowserTab) -> List<Text> { tab.texts(css("#verdict")) }
+
+test "a supper within par gets three stars, an account of its soup and a way on" {
+  set_time_limit(2m)
+  tab = open_game()
+  serve(tab, [7, 9, 7, 1])
+  expect verdict_shown(tab) == ["A perfect supper!"]
+  expect tab.is_focused(css("#verdict"))
+  expect tab.count(css(".earned .lit")) == 3
+  expect tab.is_visible("Where all 36 ladlefuls went")
+  expect tab.texts(css(".totals .amount")) == ["Bowls 18", "Moat 6", "Still in the pot 12"]
+  expect tab.count(css(".ladlefuls i")) == 36
+
+  tab.click("On to Tuesday")
+  expect figures(tab) == ["54", "0 / par 5", "Dry"]
+}
+
+test "a supper over par gets two stars" {
+  set_time_limit(2m)
+  tab = open_game()
+  serve(tab, [7, 7, 1, 1, 1, 1])
+  expect verdict_shown(tab) == ["Supper is served!"]
+  expect tab.count(css(".earned .lit")) == 2
+}
+
+test "a wet library leaves one star, and the table has every pour" {
+  set_time_limit(2m)
+  tab = open_game()
+  serve(tab, [12, 7, 7, 4])
+  expect verdict_shown(tab) == ["Everyone’s fed, but the books are soaked"]
+  expect tab.count(css(".earned .lit")) == 1
+  expect tab.texts(css(".pours td:nth-child(2)")) == ["12", "7", "7", "4"]
+  expect tab.texts(css(".pours .amount")) == [
+    "Cat 2", "Library 5", "Moat 5",
+    "Cat 2", "Owl 1", "Mouse 1", "Toad 3",
+    "Cat 1", "Owl 1", "Mouse 1", "Toad 2", "Moat 2",
+    "Owl 1", "Mouse 1", "Toad 2",
+  ]
+}
+
+test "a pot that's lost to the rafters ends the supper, and the held key presses nothing" {
+  set_time_limit(2m)
+  tab = open_game()
+  serve(tab, [14, 14])
+  tab.key_down("space")
+  wait(6s)
+  tab.key_repeat("space")
+  tab.key_up("space")
+  expect verdict_shown(tab) == ["The pot ran dry, and someone’s still hungry"]
+  expect tab.count(css(".earned .lit")) == 0
+  expect tab.texts(css(".totals .amount")) == ["Bowls 4", "Moat 24", "Rafters 8"]
+
+  tab.click("Cook it again")
+  pour(tab, 2)
+  expect figures(tab) == ["34", "1 / par 4", "Dry"]
+}
+
+test "the tower counts every pour until one is picked, and then only that one" {
+  set_time_limit(2m)
+  tab = open_game()
+  serve(tab, [12, 7, 7, 4])
+  expect is_counted(tab, :bowl(:toad)) and is_counted(tab, :library(:hedgehog))
+  tab.click("Follow pour 1")
+  expect not is_counted(tab, :bowl(:toad)) and is_counted(tab, :library(:hedgehog))
+  tab.click("Follow pour 2")
+  expect is_counted(tab, :bowl(:toad)) and not is_counted(tab, :library(:hedgehog))
+  tab.click("Follow pour 2")
+  expect is_counted(tab, :library(:hedgehog))
+}
+
+fn is_counted(tab: BrowserTab, place: Place) -> Bool {
+  wait(100ms)
+  color = color_in_picture(tab, count_spot(place) + at(0.0, -14.0))
+  "#{color.r.hex(2)}{color.g.hex(2)}{color.b.hex(2)}" == place_color(place)
+}
