@@ -5,6 +5,7 @@ import ./rules/lid { ticks_a_second }
 import ./rules/news
 import ./rules/night { Night }
 import ./rules/supper { Supper }
+import ./saved
 
 // A hidden or stalled tab gets no frames. Counting a long gap as a short one pauses the game, so
 // the lid's rattle can't go by unseen.
@@ -17,7 +18,7 @@ const tick_ms = 1000.0 / F64(ticks_a_second)
 // What's holding the lid. Only that can let it go, so a second finger or key changes nothing.
 pub type Grip = key(Text) | pointer(Int)
 
-pub var supper = Supper(:monday)
+pub var supper = Supper(saved.record.night_to_play())
 var grip: Grip? = none
 
 pub live outlook = forecast.outlook(@supper)
@@ -33,11 +34,12 @@ live is_dawdling = @supper.lid == :resting
 var spare_ms = 0.0
 pub live tick_fraction = @spare_ms / tick_ms
 
-// Makes a change to the supper, and shows whatever came of it.
+// Makes a change to the supper, and acts on whatever came of it.
 fn change(make_change: fn(edit Supper)) {
   before = copy @supper
   make_change(edit @supper)
   for item in news.between(before, @supper) { effects.show(item) }
+  if @supper.is_over() and not before.is_over() { saved.note(@supper.night(), @supper.stars()) }
 }
 
 pub fn begin(night: Night) {

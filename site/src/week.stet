@@ -2,6 +2,7 @@
 import widgets/tabs
 import ./game
 import ./rules/night { Night }
+import ./saved
 
 pub view Week() {
   <tabs.Tabs
@@ -14,7 +15,11 @@ pub view Week() {
   >
     view label(night) {
       <span aria-hidden="true">{night.day.first_bytes(3)}</span>
-      <span class="sr-only">{night.day}</span>
+      stars = saved.record.stars(night)
+      <span class="stars" aria-hidden="true">
+        <b>{"★".repeat(stars)}</b>{"★".repeat(3 - stars)}
+      </span>
+      <span class="sr-only">"{night.day}, {stars.with_noun("star", "stars")}"</span>
     }
   </tabs.Tabs>
 }
