@@ -1,5 +1,4 @@
 // Lid on the Cauldron. This file lays out the page, and routes its keys.
-import icons { Icon }
 import widgets/tabs
 import widgets/tooltips
 import ./controls { Advice, Figures, HoldButton }
@@ -8,24 +7,24 @@ import ./gauge { Gauge }
 import ./orders { Orders }
 import ./report { Report }
 import ./stage { Stage }
+import ./toolbar { Toolbar }
 import ./week { Story, Week }
+
+// During play, Space holds the lid whatever has the focus. At other times it presses buttons as
+// usual, unless it's still down from the last pour.
+fn is_for_lid(event: KeyEvent) -> Bool {
+  event.key == " " and not toolbar.shows_help and (event.repeat or not game.supper.is_over())
+}
 
 view Page() {
   <main
     class="game dark"
-    on.keydown={if event.key == " " { controls.key_down(event) }}
-    on.keyup={if event.key == " " { controls.key_up(event) }}
+    on.keydown={if is_for_lid(event) { controls.key_down(event) } else { toolbar.key_down(event) }}
+    on.keyup={if is_for_lid(event) { controls.key_up(event) }}
   >
     <header>
       <h1>"Lid on the Cauldron"</h1>
-      <button
-        class="ghost icon"
-        aria-label="Start over"
-        data-tip="Start over"
-        on.click={game.begin(game.supper.night())}
-      >
-        <Icon name={icons.rotate_ccw}/>
-      </button>
+      <Toolbar/>
     </header>
     <Week/>
     if not game.supper.is_over() { <Story night={game.supper.night()}/> }

@@ -6,6 +6,7 @@ import ./rules/news
 import ./rules/night { Night }
 import ./rules/supper { Supper }
 import ./saved
+import ./sound
 
 // A hidden or stalled tab gets no frames. Counting a long gap as a short one pauses the game, so
 // the lid's rattle can't go by unseen.
@@ -23,8 +24,10 @@ var grip: Grip? = none
 
 pub live outlook = forecast.outlook(@supper)
 
+live clock_rate = if @is_slowed { 0.5 } else if @is_dawdling { 2.5 } else { 1.0 }
+live is_slowed = saved.settings.is_slow and @supper.lid.is_down()
+
 // Once there's nothing left to decide, the last trickles are hurried along.
-live clock_rate = if @is_dawdling { 2.5 } else { 1.0 }
 
 live is_dawdling = @supper.lid == :resting
   and (@outlook == :enough_on_its_way or @supper.pot == 0)
@@ -38,7 +41,11 @@ pub live tick_fraction = @spare_ms / tick_ms
 fn change(make_change: fn(edit Supper)) {
   before = copy @supper
   make_change(edit @supper)
-  for item in news.between(before, @supper) { effects.show(item) }
+  for item in news.between(before, @supper) {
+    effects.show(item)
+    if saved.settings.has_sound { sound.play(item) }
+  }
+
   if @supper.is_over() and not before.is_over() { saved.note(@supper.night(), @supper.stars()) }
 }
 
@@ -59,14 +66,16 @@ pub fn release(grip: Grip) {
 
 // The browser took this grip away, and the player never chose to pour.
 pub fn lose(grip: Grip) {
-  if @grip == grip { @supper.simmer_down() }
+  if @grip == grip { simmer_down() }
 }
+
+pub fn simmer_down() { @supper.simmer_down() }
 
 // A key or a button that's let go in another window is never reported.
 task simmer_down_on_leaving {
   loop {
     await Window.wait_for(["blur", "visibilitychange"])
-    @supper.simmer_down()
+    simmer_down()
   }
 }
 

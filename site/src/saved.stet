@@ -1,4 +1,5 @@
 // What the browser remembers between visits.
+import json { Json }
 import storage
 import ./rules/night { Night }
 import ./rules/record { Record }
@@ -8,3 +9,13 @@ live record_slot = storage.slot("record", Record())
 pub live record = @record_slot.value
 
 pub fn note(night: Night, stars: Stars) { @record_slot.change(it => it.note(night, stars)) }
+
+pub data Settings { has_sound: Bool = true, is_slow: Bool = false }
+Settings is Json
+
+live settings_slot = storage.slot("settings", Settings {})
+pub live settings = @settings_slot.value
+
+pub fn toggle_sound() { @settings_slot.change(it => it.has_sound = not it.has_sound) }
+
+pub fn toggle_slow_motion() { @settings_slot.change(it => it.is_slow = not it.is_slow) }

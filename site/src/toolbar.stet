@@ -1,0 +1,94 @@
+// The buttons beside the title, their keyboard shortcuts, and the help that lists them.
+import icons { Icon }
+import widgets/dialog
+import widgets/shortcuts
+import ./game
+import ./saved
+
+type Command = start_over | slow_motion | sound | help
+
+const commands = [
+  shortcuts.Command { id: Command.start_over, label: "Start over", keys: "r" },
+  shortcuts.Command { id: Command.slow_motion, label: "Slow motion", keys: "s" },
+  shortcuts.Command { id: Command.sound, label: "Sound", keys: "m" },
+  shortcuts.Command { id: Command.help, label: "How to play", keys: "?" },
+]
+
+var listener = shortcuts.Listener()
+pub var shows_help = false
+
+pub fn key_down(event: KeyEvent) {
+  if event.repeat { return }
+  if @listener.press(event, commands) is some(command) { run(command) }
+}
+
+fn run(command: Command) {
+  match command {
+    :start_over => game.begin(game.supper.night())
+    :slow_motion => saved.toggle_slow_motion()
+    :sound => saved.toggle_sound()
+    :help => {
+      game.simmer_down()
+      @shows_help = true
+    }
+  }
+}
+
+pub view Toolbar() {
+  for command in commands key command.label {
+    <button
+      class="ghost icon"
+      aria-label={command.label}
+      aria-pressed={is_on(command.id)}
+      data-tip={command.label}
+      data-tip-keys={command.keys.upper_ascii()}
+      on.click={run(command.id)}
+    >
+      match command.id {
+        :start_over => <Icon name={icons.rotate_ccw}/>
+        :slow_motion => <Icon name={icons.snail}/>
+        :sound => <Icon
+          name={if saved.settings.has_sound { icons.volume_2 } else { icons.volume_x }}
+        />
+        :help => <Icon name={icons.circle_help}/>
+      }
+    </button>
+  }
+  if @shows_help { <Help/> }
+}
+
+fn is_on(command: Command) -> Bool? {
+  match command {
+    :slow_motion => saved.settings.is_slow
+    :sound => saved.settings.has_sound
+    :start_over | :help => none
+  }
+}
+
+view Help() {
+  <dialog.Dialog class="help" aria-label="How to play" on.close={@shows_help = false}>
+    <h2 tabindex="-1" autofocus>"How to play"</h2>
+    <p>"Fill every bowl and keep the library dry, in as few pours as you can."</p>
+    <ul>
+      <li>
+        <b>"Hold the lid, then let go. "</b>
+        "Press the big button, the tower or the space bar. Froth builds at five ladlefuls a second, and the gauge shows where each size would go."
+      </li>
+      <li>
+        <b>"Trickles turn, and surges leap. "</b>
+        "Deeper soup runs faster, and only fast soup clears a gap. Each landing’s golden lip holds a little back for its lodger’s bowl."
+      </li>
+      <li>
+        <b>"Fast soup sweeps up slow soup. "</b>
+        "Chase a trickle with a big pour, and together they go farther than either would alone."
+      </li>
+      <li>
+        <b>"The lid rattles before it blows. "</b>
+        "You then have about a second, or the froth is lost on the rafters."
+      </li>
+    </ul>
+    <p>"If the timing’s too tight, slow motion halves the speed while you hold the lid."</p>
+    <shortcuts.Sheet commands={commands}/>
+    <button class="primary" on.click={@shows_help = false}>"Back to the soup"</button>
+  </dialog.Dialog>
+}
