@@ -15,8 +15,10 @@
   --soup: #a6f04a;
   --gold: #ffd76a;
   --alarm: #ff5d5d;
+}
 
-  /* It's always night here, so the look's own colors are set once, for light and dark devices. */
+/* It's always night here, so the page is always `dark`, with violet in place of the look's grays. */
+:root:has(.dark) {
   --background: #181128;
   --foreground: #fff4dc;
   --card: #181128;
@@ -46,3 +48,22 @@ h1 { margin: 0 auto 0 0; color: var(--soup); font-size: 1.5rem; white-space: now
 .stage, .hold-area { user-select: none; -webkit-user-select: none; -webkit-touch-callout: none; -webkit-tap-highlight-color: transparent; }
 .stage { grid-area: stage; position: relative; background: #0f0d29; cursor: pointer; touch-action: pan-y pinch-zoom; }
 .stage canvas { position: absolute; inset: 0; width: 100%; height: 100%; }
+
+/* On a narrow screen, the tower and the button both have to be in view at once. */
+@media (max-width: 50rem) and (orientation: portrait) {
+  :root { --side: 0.75rem; }
+  .game { grid-template: "header" auto "week" auto "story" auto "stage" auto "desk" 1fr / minmax(0, 1fr); height: auto; min-height: 100dvh; }
+  .game > header { padding-block: 0.3rem; }
+  h1 { font-size: 1.25rem; }
+  .stage { height: clamp(17rem, 100svh - 24.5rem, 106vw); margin-top: 0.5rem; }
+  .desk { gap: 0.6rem; margin-top: 0.4rem; overflow: visible; }
+}
+
+/* A phone on its side has little height to spare. */
+@media (max-height: 32rem) and (orientation: landscape) {
+  :root { --side: 0.75rem; }
+  .game { grid-template-columns: minmax(0, 1fr) 50%; }
+  .game > header { padding-block: 0.1rem; }
+  h1 { font-size: 1.1rem; }
+  .desk { gap: 0.5rem; margin-top: 0.4rem; }
+}

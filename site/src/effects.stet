@@ -10,7 +10,7 @@ pub fn show(news: News) {
   match news {
     :landed(place, turn) => add(:drop(place, turn))
     :filled(landing) => add(:sparkle(layout.bowl_spot(landing)))
-    :blew_off => add(:shout("Kaboom!", layout.cauldron_mouth + at(-230.0, 50.0)))
+    :blew_off => add(:shout("Kaboom!", layout.cauldron_mouth + at(270.0, 60.0)))
     :overtook(surge) => {
       spot =
         layout.point_on(surge.staircase, F64(surge.distance) / F64(surge.staircase.length), 0.0)

@@ -19,3 +19,11 @@ li { flex: 1 1 0; min-width: 0; margin: 0; border-radius: 0.4rem; }
 [aria-current] .size { background: var(--soup); color: var(--well); }
 .unsafe[aria-current] { background: rgb(255 77 77 / 0.3); outline-color: var(--alarm); }
 .unsafe[aria-current] .size { background: var(--alarm); }
+
+@media (max-width: 50rem), (max-height: 32rem) {
+  .gauge { --dot: 4px; padding: 0.4rem; }
+  .dot { width: 11px; }
+  figcaption { position: absolute; flex-wrap: wrap; gap: 0 0.6rem; width: 13rem; font-size: 0.7rem; }
+  figcaption b { width: 100%; }
+  .drained { border-width: 1px; }
+}
