@@ -49,8 +49,8 @@ h1 { margin: 0 auto 0 0; color: var(--soup); font-size: 1.5rem; white-space: now
 .stage { grid-area: stage; position: relative; background: #0f0d29; cursor: pointer; touch-action: pan-y pinch-zoom; }
 .stage canvas { position: absolute; inset: 0; width: 100%; height: 100%; }
 
-/* On a narrow screen, the tower and the button both have to be in view at once. */
-@media (max-width: 50rem) and (orientation: portrait) {
+/* On an upright screen, the tower and the button both have to be in view at once. */
+@media (orientation: portrait) {
   :root { --side: 0.75rem; }
   .game { grid-template: "header" auto "week" auto "story" auto "stage" auto "desk" 1fr / minmax(0, 1fr); height: auto; min-height: 100dvh; }
   .game > header { padding-block: 0.3rem; }

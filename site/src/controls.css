@@ -14,7 +14,7 @@
 
 .lid-held, .lid-rattling { translate: 0 4px; box-shadow: none; }
 .lid-rattling { background: #ffab3d; animation: rattle 90ms linear infinite alternate; }
-.lid-off { background: var(--edge); box-shadow: none; color: var(--cream); }
+.hold[aria-disabled="true"] { opacity: 1; background: var(--edge); box-shadow: none; color: var(--cream); }
 
 @keyframes rattle {
   from { rotate: -0.8deg; }

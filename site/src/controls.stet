@@ -33,8 +33,10 @@ pub view HoldButton() {
     <button
       id="hold"
       class="hold lid-{game.supper.lid.name}"
+      aria-disabled={not game.supper.can_press() and not game.supper.lid.is_down()}
       on.keydown.enter={key_down(event)}
       on.keyup.enter={key_up(event)}
+      on.blur={game.lose(:key("Enter"))}
     >
       {instruction(game.supper)}
     </button>

@@ -95,3 +95,30 @@ test "the advice says when enough is on its way, and when too little is left" {
   pour(tab, 14)
   expect tab.is_visible("There isn’t enough left to fill every bowl.")
 }
+
+test "moving the focus while Enter holds the lid pours nothing" {
+  tab = open_game()
+  tab.focus(css("#hold"))
+  tab.key_down("enter")
+  wait(time_for(4))
+  tab.focus("Start over")
+  wait(4s)
+  expect figures(tab) == ["36", "0 / par 4", "Dry"]
+}
+
+test "a page that stalls can't skip the rattle" {
+  tab = open_game()
+  tab.key_down("space")
+  wait(2s)
+  tab.set_frame_rate(1)
+  wait(8s)
+  expect tab.is_visible("Let go, or the lid will blow off.")
+}
+
+test "the button is dimmed when the pot is empty, and holding it does nothing" {
+  tab = open_game()
+  for size in [14, 14, 8] { pour(tab, size) }
+  expect tab.texts(css("#hold[aria-disabled=true]")) == ["The pot is empty"]
+  pour(tab, 2)
+  expect figures(tab) == ["0", "3 / par 4", "Dry"]
+}

@@ -10,6 +10,7 @@ import ./words
 pub view Gauge() {
   var prospects = forecast.prospects(game.supper)
   live limit = game.supper.night().lid_limit
+  live is_waiting = not game.supper.lid.is_down() and not game.supper.stairway.is_still()
 
   // The prospects stay true for the whole of a hold, and for the whole of a pause between holds.
   task look_ahead {
@@ -20,7 +21,13 @@ pub view Gauge() {
 
   <figure class="gauge">
     <figcaption>
-      <b>"Where each size of pour would go"</b>
+      <b>
+        if @is_waiting {
+          "If you wait for the stairs to clear"
+        } else {
+          "Where each size of pour would go"
+        }
+      </b>
       <span><i class="dot drained" style.color={moat_color}></i>"Moat"</span>
       <span><i class="dot spilled" style.color={library_color}></i>"Library"</span>
     </figcaption>

@@ -1,5 +1,5 @@
 import test_tabs { BrowserTab, css, wait }
-import ./player { open_game, pour, time_for }
+import ./player { choose, open_game, pour, time_for }
 
 with test_tabs
 
@@ -41,4 +41,15 @@ test "sizes that the pot can't supply are empty" {
   pour(tab, 14)
   expect column(tab, 9) == "Pour 9: not to be had"
   expect tab.count(css(".gauge li:nth-child(8) .dot")) == 8
+}
+
+test "with a trickle on the stairs, pressing the lid brings its overtaking into the gauge" {
+  tab = open_game()
+  choose(tab, :thursday)
+  pour(tab, 4)
+  expect tab.is_visible("If you wait for the stairs to clear")
+  expect column(tab, 10) == "Pour 10: Cat 2, Ghost 2, Hedgehog 1, Skeleton 4, Moat 1"
+  tab.key_down("space")
+  expect tab.is_visible("Where each size of pour would go")
+  expect column(tab, 10) == "Pour 10: Cat 2, Ghost 2, Dragon 6"
 }

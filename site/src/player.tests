@@ -31,8 +31,9 @@ pub fn color_in_picture(tab: BrowserTab, point: Point) -> TestColor {
   tab.color_at(css("#action"), x, box.height / 2.0 + (point.y - 530.0) * scale)
 }
 
+// The faint glow around a surge has the same hue, and doesn't count.
 pub fn is_soup(color: TestColor) -> Bool {
-  color.g > 170 and color.g - color.b > 100 and color.g - color.r > 40
+  color.a >= 80 and color.g > 170 and color.g - color.b > 100 and color.g - color.r > 40
 }
 
 pub fn choose(tab: BrowserTab, night: Night) {

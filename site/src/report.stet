@@ -12,8 +12,10 @@ import ./words
 // The pour that the tower is showing by itself. Otherwise it shows them all.
 var traced_pour: Int? = none
 
-// The ladlefuls whose ways are drawn on the tower.
-pub live traced: List<Place> = if @traced_pour is some(pour) {
+// The ladlefuls whose ways are drawn on the tower, once the supper is over.
+pub live traced: List<Place> = if not game.supper.is_over() {
+  []
+} else if @traced_pour is some(pour) {
   game.supper.stairway.places_of(pour)
 } else {
   game.supper.stairway.rests.map(rest => rest.place)

@@ -36,13 +36,14 @@ fn paint_action(canvas: HTMLCanvasElement) {
   loop {
     now = await Window.next_frame()
     _ = match_screen(canvas)
+    is_calm = Window.matches_media("(prefers-reduced-motion: reduce)")
     scene.draw_frame(pen, scene.Frame {
       supper: game.supper,
       coming: @coming,
-      traced: if game.supper.is_over() { report.traced } else { [] },
+      traced: report.traced,
       splashes: effects.in_the_air,
       tick_fraction: game.tick_fraction,
-      seconds: now / 1000.0,
+      seconds: if is_calm { 0.0 } else { now / 1000.0 },
     })
   }
 }

@@ -50,3 +50,15 @@ test "soup that reaches the library leaves a stain there" {
   wait(100ms)
   expect not is_soup(color_in_picture(tab, first_blot))
 }
+
+test "the rattle is marked in the picture, even for someone who asks for less motion" {
+  tab = open_game()
+  tab.set_reduced_motion(true)
+  mark = at(420.0, 173.0)
+  orange = TestColor { r: 0xff, g: 0xab, b: 0x3d, a: 255 }
+  tab.key_down("space")
+  wait(time_for(11))
+  expect color_in_picture(tab, mark) != orange
+  wait(200ms)
+  expect color_in_picture(tab, mark) == orange
+}

@@ -8,7 +8,7 @@
 h2 { margin: 0; color: var(--gold); font-size: 1.25rem; }
 p { margin: 0.15rem 0 0; color: var(--dim); font-size: 0.9rem; line-height: 1.4; }
 
-@media (max-width: 50rem), (max-height: 32rem) {
+@media (orientation: portrait), (max-height: 32rem) {
   .story { margin-top: 0.4rem; }
   h2 { font-size: 1rem; }
   p { font-size: 0.8rem; line-height: 1.3; }

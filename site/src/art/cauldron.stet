@@ -19,8 +19,8 @@ pub fn draw(pen: Pen, supper: Supper, seconds: F64) {
   lid = lid_pose(supper, seconds)
   placed(pen, cauldron_mouth, () => {
     glow(pen, at(0.0, 50.0), 110.0, "255 140 50", 0.4 + 0.05 * (seconds * 9.0).sin())
-    if supper.lid is :rattling(_) { draw_rattle_marks(pen, seconds) }
     draw_froth(pen, supper, seconds)
+    if supper.lid is :rattling(_) { draw_rattle_marks(pen, seconds) }
     draw_pot(pen, supper.pot - supper.froth())
     draw_fire(pen, seconds)
     draw_lid(pen, lid)

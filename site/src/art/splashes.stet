@@ -53,7 +53,7 @@ fn draw_burst(pen: Pen, center: Point, reach: F64, progress: F64, rgb: Str) {
 
 fn draw_shout(pen: Pen, words: Str, center: Point, progress: F64) {
   if progress >= 1.0 { return }
-  spot = center - at(0.0, 30.0 + 30.0 * progress)
+  spot = center - at(0.0, 58.0 + 30.0 * progress)
   pen.save()
   pen.global_alpha = min(4.0 * (1.0 - progress), 1.0)
   write(pen, words, spot + at(2.0, 3.0), 30.0, ink)
