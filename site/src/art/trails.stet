@@ -2,29 +2,38 @@
 // of them take it, and a count at each place where they end.
 import browser
 import ../rules/stairway { Place }
-import ../rules/tower { Landing, fork_at }
+import ../rules/tower { Landing }
 import ./colors { place_color }
 import ./layout
 import ./point { Point, at }
 import ./shapes { Pen, block, ink, line, write }
 
+type Way = stairs(Landing) | drain(Landing) | library_fall(Landing)
+
+// How many of the ladlefuls take each way that any of them takes.
+fn traffic(places: [Place]) -> Map<Way, Int> {
+  var counts = Map<Way, Int>()
+  for place in places {
+    for landing in place.route() { counts.get_or_insert(:stairs(landing), 0) += 1 }
+    if place is :moat(landing) { counts.get_or_insert(:drain(landing), 0) += 1 }
+    if place is :library(landing) { counts.get_or_insert(:library_fall(landing), 0) += 1 }
+  }
+
+  counts
+}
+
 // `march` slides the dashes along, to show which way the soup runs.
 pub fn draw_ribbons(pen: Pen, places: [Place], march: F64) {
-  for landing in Landing.all {
-    passing = places.count(place => place.route().has(landing))
-    draw_ribbon(pen, layout.track(landing), passing, "166 240 74", march)
-    if fork_at(landing) is none {
-      drained = places.count(place => place == :moat(landing))
-      draw_ribbon(pen, layout.drain(landing), drained, "120 165 240", march)
-    } else {
-      spilled = places.count(place => place == :library(landing))
-      draw_ribbon(pen, layout.library_fall(landing), spilled, "255 77 77", march)
+  for way, ladlefuls in traffic(places) {
+    match way {
+      :stairs(it) => draw_ribbon(pen, layout.track(it), ladlefuls, "166 240 74", march)
+      :drain(it) => draw_ribbon(pen, layout.drain(it), ladlefuls, "120 165 240", march)
+      :library_fall(it) => draw_ribbon(pen, layout.library_fall(it), ladlefuls, "255 77 77", march)
     }
   }
 }
 
-fn draw_ribbon(pen: Pen, way: [Point], ladlefuls: Size, rgb: Str, march: F64) {
-  if ladlefuls == 0 { return }
+fn draw_ribbon(pen: Pen, way: [Point], ladlefuls: Int, rgb: Str, march: F64) {
   raised = way.map(point => point - at(0.0, 9.0))
   line(pen, raised, 3.0 + 3.2 * F64(ladlefuls).sqrt(), "rgb({rgb} / 0.35)")
   pen.save()
@@ -34,10 +43,13 @@ fn draw_ribbon(pen: Pen, way: [Point], ladlefuls: Size, rgb: Str, march: F64) {
   pen.restore()
 }
 
-// `sign` goes before each number.
+// What to write at each place. `sign` goes before each number.
+fn labels(places: [Place], sign: Str) -> Map<Place, Text> {
+  Map.of(places, place => (place, "{sign}{places.count(other => other == place)}"))
+}
+
 pub fn draw_counts(pen: Pen, places: [Place], sign: Str) {
-  for place in Set.of(places) {
-    label = "{sign}{places.count(other => other == place)}"
+  for place, label in labels(places, sign) {
     (center, width) = (count_spot(place), 18.0 + 16.0 * F64(label.size))
     block(pen, center - at(width / 2.0 + 3.0, 20.0), width + 6.0, 40.0, ink, rounding: 20.0)
     block(pen, center - at(width / 2.0, 17.0), width, 34.0, place_color(place), rounding: 17.0)
