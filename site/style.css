@@ -34,25 +34,73 @@ body { margin: 0; background: var(--panel); }
 
 .game {
   display: grid;
-  grid-template: "stage header" auto "stage week" auto "stage story" auto "stage desk" minmax(0, 1fr) / minmax(0, 1fr) clamp(22rem, 33vw, 30rem);
+  grid-template:
+    "stage header" auto
+    "stage week" auto
+    "stage story" auto
+    "stage desk" minmax(0, 1fr)
+    / minmax(0, 1fr) clamp(22rem, 33vw, 30rem);
   height: 100dvh;
   background: var(--panel);
   color: var(--cream);
 }
 
-.game > header { grid-area: header; display: flex; align-items: center; padding: 0.7rem var(--side) 0.5rem; }
-h1 { margin: 0 auto 0 0; color: var(--soup); font-size: 1.5rem; white-space: nowrap; }
+.game > header {
+  grid-area: header;
+  display: flex;
+  align-items: center;
+  padding: 0.7rem var(--side) 0.5rem;
+}
 
-.desk { grid-area: desk; display: flex; flex-direction: column; gap: 0.8rem; margin: 0.8rem 0 0; padding: 0 var(--side) 1rem; overflow-y: auto; }
+h1 {
+  margin: 0 auto 0 0;
+  color: var(--soup);
+  font-size: 1.5rem;
+  white-space: nowrap;
+}
 
-.stage, .hold-area { user-select: none; -webkit-user-select: none; -webkit-touch-callout: none; -webkit-tap-highlight-color: transparent; }
-.stage { grid-area: stage; position: relative; background: #0f0d29; cursor: pointer; touch-action: pan-y pinch-zoom; }
-.stage canvas { position: absolute; inset: 0; width: 100%; height: 100%; }
+.desk {
+  grid-area: desk;
+  display: flex;
+  flex-direction: column;
+  gap: 0.8rem;
+  margin: 0.8rem 0 0;
+  padding: 0 var(--side) 1rem;
+  overflow-y: auto;
+}
+
+.stage, .hold-area {
+  user-select: none;
+  -webkit-user-select: none;
+  -webkit-touch-callout: none;
+  -webkit-tap-highlight-color: transparent;
+}
+
+.stage {
+  grid-area: stage;
+  position: relative;
+  background: #0f0d29;
+  cursor: pointer;
+  touch-action: pan-y pinch-zoom;
+}
+
+.stage canvas {
+  position: absolute;
+  inset: 0;
+  width: 100%;
+  height: 100%;
+}
 
 /* On an upright screen, the tower and the button both have to be in view at once. */
 @media (orientation: portrait) {
   :root { --side: 0.75rem; }
-  .game { grid-template: "header" auto "week" auto "story" auto "stage" auto "desk" 1fr / minmax(0, 1fr); height: auto; min-height: 100dvh; }
+
+  .game {
+    grid-template: "header" auto "week" auto "story" auto "stage" auto "desk" 1fr / minmax(0, 1fr);
+    height: auto;
+    min-height: 100dvh;
+  }
+
   .game > header { padding-block: 0.3rem; }
   h1 { font-size: 1.25rem; }
   .stage { height: clamp(17rem, 100svh - 24.5rem, 106vw); margin-top: 0.5rem; }

@@ -14,7 +14,13 @@
 
 .lid-held, .lid-rattling { translate: 0 4px; box-shadow: none; }
 .lid-rattling { background: #ffab3d; animation: rattle 90ms linear infinite alternate; }
-.hold[aria-disabled="true"] { opacity: 1; background: var(--edge); box-shadow: none; color: var(--cream); }
+
+.hold[aria-disabled="true"] {
+  opacity: 1;
+  background: var(--edge);
+  box-shadow: none;
+  color: var(--cream);
+}
 
 @keyframes rattle {
   from { rotate: -0.8deg; }
@@ -25,10 +31,29 @@
   .lid-rattling { animation: none; }
 }
 
-.figures { display: grid; grid-template-columns: repeat(3, 1fr); gap: 0.5rem; margin: 0; text-align: center; }
+.figures {
+  display: grid;
+  grid-template-columns: repeat(3, 1fr);
+  gap: 0.5rem;
+  margin: 0;
+  text-align: center;
+}
+
 .figures dt { color: var(--dim); font-size: 0.8rem; }
-.figures dd { margin: 0; font-size: 1.25rem; font-weight: 700; font-variant-numeric: tabular-nums; }
+
+.figures dd {
+  margin: 0;
+  font-size: 1.25rem;
+  font-weight: 700;
+  font-variant-numeric: tabular-nums;
+}
+
 .figures small { color: var(--dim); font-size: 0.85rem; font-weight: 400; }
 .wet dd { color: var(--alarm); }
 
-.advice { margin: 0; color: var(--dim); font-size: 0.85rem; text-align: center; }
+.advice {
+  margin: 0;
+  color: var(--dim);
+  font-size: 0.85rem;
+  text-align: center;
+}

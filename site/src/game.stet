@@ -28,7 +28,6 @@ live clock_rate = if @is_slowed { 0.5 } else if @is_dawdling { 2.5 } else { 1.0 
 live is_slowed = saved.settings.is_slow and @supper.lid.is_down()
 
 // Once there's nothing left to decide, the last trickles are hurried along.
-
 live is_dawdling = @supper.lid == :resting
   and (@outlook == :enough_on_its_way or @supper.pot == 0)
   and @supper.stairway.surges.all(surge => surge.depth() <= deepest_trickle)

@@ -2,5 +2,12 @@ button.icon { flex: none; width: 2rem; color: var(--dim); }
 button.icon[aria-pressed="true"] { background: none; color: var(--soup); }
 .help { width: 32rem; font-size: 0.92rem; }
 .help h2 { outline: none; color: var(--gold); }
-.help ul { display: grid; gap: 0.5rem; padding-left: 1.1rem; color: var(--dim); }
+
+.help ul {
+  display: grid;
+  gap: 0.5rem;
+  padding-left: 1.1rem;
+  color: var(--dim);
+}
+
 .help b { color: var(--cream); }

@@ -72,11 +72,13 @@ view Help() {
     <ul>
       <li>
         <b>"Hold the lid, then let go. "</b>
-        "Press the big button, the tower or the space bar. Froth builds at five ladlefuls a second, and the gauge shows where each size would go."
+        "Press the big button, the tower or the space bar. Froth builds at five ladlefuls a "
+        "second, and the gauge shows where each size would go."
       </li>
       <li>
         <b>"Trickles turn, and surges leap. "</b>
-        "Deeper soup runs faster, and only fast soup clears a gap. Each landing’s golden lip holds a little back for its lodger’s bowl."
+        "Deeper soup runs faster, and only fast soup clears a gap. Each landing’s golden lip "
+        "holds a little back for its lodger’s bowl."
       </li>
       <li>
         <b>"Fast soup sweeps up slow soup. "</b>

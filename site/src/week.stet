@@ -31,12 +31,19 @@ pub view Story(night: Night) {
   </hgroup>
 }
 
-table story(night: Night) -> Str {
-  :monday    => "The soup’s boiling over, so it may as well feed the lodgers. Hold the lid to build froth, then let go. Fill every bowl, and keep the library dry."
-  :tuesday   => "Bigger surges run faster, and leap the gaps. Take care: once a bowl is full, more soup gets past it."
-  :wednesday => "Only a huge surge reaches the far turret. Hold on while the lid rattles, but let go before it blows off."
-  :thursday  => "This lid can’t hold enough to reach the dragon. Pour a trickle of four, then at once chase it with ten, to sweep it along."
-  :friday    => "He put his planks across the wrong gaps, and now the library is an easy leap from both sides."
-  :saturday  => "The planks are gone and the lips are higher, so every fork divides differently. There’s little soup to spare."
-  :sunday    => "Nine bowls, a light lid and a hungry dragon. You’ll need everything that the week has taught you."
+table story(night: Night) -> Text {
+  :monday    => "The soup’s boiling over, so it may as well feed the lodgers. Hold the lid to "
+    + "build froth, then let go. Fill every bowl, and keep the library dry."
+  :tuesday   => "Bigger surges run faster, and leap the gaps. Take care: once a bowl is full, "
+    + "more soup gets past it."
+  :wednesday => "Only a huge surge reaches the far turret. Hold on while the lid rattles, but "
+    + "let go before it blows off."
+  :thursday  => "This lid can’t hold enough to reach the dragon. Pour a trickle of four, then "
+    + "at once chase it with ten, to sweep it along."
+  :friday    => "He put his planks across the wrong gaps, and now the library is an easy leap "
+    + "from both sides."
+  :saturday  => "The landings have been rebuilt with higher lips, so every fork divides "
+    + "differently. There’s little soup to spare."
+  :sunday    => "Nine bowls, a light lid and a hungry dragon. You’ll need everything that the "
+    + "week has taught you."
 }

@@ -48,7 +48,8 @@ pub data Frame {
 
 // Everything that moves, on a clear canvas that lies over the backdrop.
 pub fn draw_frame(pen: Pen, frame: Frame) {
-  pen.reset()
+  pen.reset_transform()
+  pen.clear_rect(0, 0, pen.canvas.width, pen.canvas.height)
   fit(pen)
   splashes.draw_stains(pen, frame.supper.stairway)
   if frame.supper.lid.is_down() { trails.draw_ribbons(pen, frame.coming, 50.0 * frame.seconds) }
