@@ -53,3 +53,10 @@ test "with a trickle on the stairs, pressing the lid brings its overtaking into 
   expect tab.is_visible("Where each size of pour would go")
   expect column(tab, 10) == "Pour 10: Cat 2, Ghost 2, Dragon 6"
 }
+
+test "the gauge is for the night that's chosen" {
+  tab = open_game()
+  choose(tab, :wednesday)
+  expect column(tab, 16) == "Pour 16: Cat 2, Ghost 2, Dragon 12"
+  expect tab.count(css(".gauge .unsafe")) == 0
+}

@@ -23,12 +23,12 @@ pub fn figures(tab: BrowserTab) -> List<Text> { tab.texts(css(".figures dd")) }
 
 pub fn orders(tab: BrowserTab) -> List<Text> { tab.texts(css(".orders li")) }
 
-// The color that the moving picture has at a point, which is given in the picture's own units.
-pub fn color_in_picture(tab: BrowserTab, point: Point) -> TestColor {
-  box = tab.bounding_box(css("#action"))
+// The color that a canvas has at a point, which is given in the picture's own units.
+pub fn color_in_picture(tab: BrowserTab, point: Point, canvas: Str = "#action") -> TestColor {
+  box = tab.bounding_box(css(canvas))
   scale = min(box.width / 1000.0, box.height / 1060.0)
   x = box.width / 2.0 + (point.x - 500.0) * scale
-  tab.color_at(css("#action"), x, box.height / 2.0 + (point.y - 530.0) * scale)
+  tab.color_at(css(canvas), x, box.height / 2.0 + (point.y - 530.0) * scale)
 }
 
 // The faint glow around a surge has the same hue, and doesn't count.

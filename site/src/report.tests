@@ -80,3 +80,15 @@ fn is_counted(tab: BrowserTab, place: Place) -> Bool {
   color = color_in_picture(tab, count_spot(place) + at(0.0, -14.0))
   "#{color.r.hex(2)}{color.g.hex(2)}{color.b.hex(2)}" == place_color(place)
 }
+
+test "a pour that was picked after one supper isn't still picked after the next" {
+  set_time_limit(2m)
+  tab = open_game()
+  for picks_one in [true, false] {
+    for size in [14, 14, 8] { pour(tab, size) }
+    wait(8s)
+    expect tab.attribute("Follow pour 2", "aria-pressed") == "false"
+    if picks_one { tab.click("Follow pour 2") }
+    tab.click("Cook it again")
+  }
+}

@@ -2,7 +2,7 @@ import test_tabs { BrowserTab, TestColor, wait }
 import ./art/point { at }
 import ./art/trails { count_spot }
 import ./rules/stairway { Place }
-import ./player { color_in_picture, is_soup, open_game, pour, time_for }
+import ./player { choose, color_in_picture, is_soup, open_game, pour, time_for }
 
 with test_tabs
 
@@ -61,4 +61,15 @@ test "the rattle is marked in the picture, even for someone who asks for less mo
   expect color_in_picture(tab, mark) != orange
   wait(200ms)
   expect color_in_picture(tab, mark) == orange
+}
+
+test "Saturday's higher lips are drawn as taller curbs" {
+  tab = open_game()
+  above_usual_curb = at(515.0, 457.0)
+  brass = TestColor { r: 0xe8, g: 0xb9, b: 0x4f, a: 255 }
+  wait(100ms)
+  expect color_in_picture(tab, above_usual_curb, canvas: "#backdrop") != brass
+  choose(tab, :saturday)
+  wait(100ms)
+  expect color_in_picture(tab, above_usual_curb, canvas: "#backdrop") == brass
 }

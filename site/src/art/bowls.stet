@@ -21,8 +21,12 @@ pub fn draw(pen: Pen, supper: Supper, landing: Landing) {
     fill(pen, outline, "#efe6f7")
     draw_level(pen, F64(served) / F64(wanted))
     stroke(pen, outline, 5.0, lodger_color(landing))
-    write(pen, "{served}/{wanted}", at(0.0, 18.0), if wanted > 9 { 21.0 } else { 25.0 }, ink)
+    write(pen, label(supper, landing), at(0.0, 18.0), if wanted > 9 { 21.0 } else { 25.0 }, ink)
   })
+}
+
+pub fn label(supper: Supper, landing: Landing) -> Text {
+  "{supper.served(landing)}/{supper.night().appetite(landing)}"
 }
 
 fn draw_level(pen: Pen, fullness: F64) {
