@@ -66,8 +66,6 @@ pub proof fn always_rattles_first(history: [Lid], blown: Int) {
   claim blown > ticks_a_second
   claim every at in blown - ticks_a_second..blown { history[at] is :rattling(_) }
 
-  prove keeps_warning(history[blown - 1], history[blown])
-
   if history[blown - 1] is :rattling(ticks) { rattle_is_unbroken(history, blown - 1, ticks) }
 }
 
