@@ -44,8 +44,9 @@ These are **proved,** for every night and every way of playing.
 - **A surge divides by its speed, its depth and the landing's shape.** The shares add up to the
   surge. Nothing leaps unless it's deeper than the lip and faster than the gap needs, and well above
   that speed, all that's above the lip does. A faster or deeper surge never leaps less, and nor does
-  one at a narrower gap or a lower lip. That each share is then sent the right way is only tested.
-- **The lid always rattles before it blows off.** A tick can take the lid off only after more than a
+  one at a narrower gap or a lower lip. That the stairs use this rule with the right landing, and send
+  each share the right way, is only tested.
+- **The lid always rattles before it blows off.** A tick can take the lid off only after at least a
   second of unbroken rattling on the game's clock, and pressing or letting go never takes it off.
   That the page shows the rattle, even if it stalls, is only tested.
 - **An overtaken surge keeps all its soup,** and goes on at least as fast as either of the two was
