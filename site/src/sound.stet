@@ -13,11 +13,16 @@ var audio: AudioContext? = none
 pub fn play(news: News) {
   if @audio is none and window.supports("AudioContext") { @audio = AudioContext() }
   context = @audio else return
-  if context.state == :suspended { wake(context) }
+
+  // A finger counts as a press only when it lifts, so on a phone the first hold is silent.
+  if context.state == :suspended {
+    if news is not :poured(_) { return }
+    wake(context)
+  }
+
   for tone in tones(news) { sound_tone(context, tone) }
 }
 
-// A finger that's still down doesn't count as a press, so on a phone the sound may start asleep.
 action wake(context: AudioContext) {
   overlap if running
 
