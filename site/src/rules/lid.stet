@@ -47,6 +47,10 @@ pub fn Lid.next(self, limit: LidLimit) -> Lid {
   }
 }
 
+pub spec fn blows_off(before: Lid, after: Lid) -> Bool {
+  before is :rattling(_) and after is :off(_)
+}
+
 // Whether the lid may go from one state to the other in a tick. A rattle counts up from zero, one
 // tick at a time, and only the last tick of a full one can lead to the lid coming off.
 pub spec fn keeps_warning(before: Lid, after: Lid) -> Bool {

@@ -12,6 +12,12 @@ pub fn hold_for(edit supper: Supper, ladlefuls: Size) {
   pass(edit supper, ladlefuls * 10 - 5)
 }
 
+// Holds the lid until it blows off, and waits for it to fall back.
+pub fn blow_off(edit supper: Supper) {
+  supper.press()
+  while supper.lid != :resting { supper.tick() }
+}
+
 pub fn let_settle(edit supper: Supper) {
   while not supper.stairway.is_still() { supper.tick() }
 }
@@ -19,6 +25,11 @@ pub fn let_settle(edit supper: Supper) {
 // Plays each group of pours with 0.4 seconds between them, and lets the stairs clear after it.
 pub fn played(night: Night, groups: [List<Size>]) -> Supper {
   var supper = Supper(night)
+  play(edit supper, groups)
+  supper
+}
+
+pub fn play(edit supper: Supper, groups: [List<Size>]) {
   for group in groups {
     for ladlefuls in group {
       hold_for(edit supper, ladlefuls)
@@ -28,6 +39,4 @@ pub fn played(night: Night, groups: [List<Size>]) -> Supper {
 
     let_settle(edit supper)
   }
-
-  supper
 }

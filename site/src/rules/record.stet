@@ -14,8 +14,8 @@ pub fn Record.stars(self, night: Night) -> Stars { @best.get(night.name) else 0 
 pub fn Record.note(edit self, night: Night, stars: Stars) {
   claim @stars(night) == max(old @stars(night), stars)
 
-  // A star that's been earned is never lost.
-  claim every other: Night { @stars(other) >= old @stars(other) }
+  // No other night gains or loses a star by it.
+  claim every other: Night { other == night or @stars(other) == old @stars(other) }
 
   if stars > @stars(night) { @best[night.name] = stars }
 }

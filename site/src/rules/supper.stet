@@ -1,5 +1,5 @@
 // One night's game: the pot, its lid, and the stairs below.
-import ./lid { Lid, keeps_warning }
+import ./lid { Lid, blows_off, keeps_warning }
 import ./night { Night }
 import ./stairway { Stairway }
 import ./surge { ladlefuls_in }
@@ -69,8 +69,13 @@ pub fn Supper.simmer_down(edit self) {
 pub fn Supper.tick(edit self) {
   claim keeps_warning(old @lid, @lid)
 
-  // Waiting costs no soup, except in the tick when the lid comes off.
-  claim @pot == old @pot or (old @lid is :rattling(_) and @lid is :off(_))
+  // Waiting costs no soup and no pour, except in the tick when the lid comes off. Then it costs the
+  // froth, and that counts as a pour.
+  claim if blows_off(old @lid, @lid) {
+    @pot == old @pot - old @froth() and @stairway.pours == old @stairway.pours + [old @froth()]
+  } else {
+    @pot == old @pot and @stairway.pours == old @stairway.pours
+  }
 
   @stairway.tick()
   next = @lid.next(@night().lid_limit)
@@ -92,10 +97,15 @@ pub type Stars = Int where 0 <= it <= 3
 // There's a star for filling every bowl, a second if the library is dry too, and a third if that
 // took no more pours than par.
 pub fn Supper.stars(self) -> Stars {
-  claim (result >= 1) == every landing: Landing { @served(landing) == @night().appetite(landing) }
-  claim if result >= 2 {
-    every rest in @stairway.rests { rest.place is not :library(_) }
+  spec night = @stairway.night
+  spec is_fed = every landing: Landing {
+    @stairway.rests.count(rest => rest.place == :bowl(landing)) == night.appetite(landing)
   }
+
+  spec is_dry = every rest in @stairway.rests { rest.place is not :library(_) }
+  claim (result >= 1) == is_fed
+  claim (result >= 2) == (is_fed and is_dry)
+  claim (result == 3) == (is_fed and is_dry and @stairway.pours.size <= night.par)
 
   if not @is_everyone_fed() { return 0 }
   if not @is_library_dry() { return 1 }

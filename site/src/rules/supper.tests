@@ -1,4 +1,4 @@
-import ./playing { hold_for, let_settle, pass, played }
+import ./playing { blow_off, hold_for, let_settle, pass, play, played }
 
 table solution(night: Night) -> List<List<Size>> {
   :monday    => [[7], [7], [4]]
@@ -29,10 +29,27 @@ test "a supper at par has three stars, and one over par has two" {
   expect played(:monday, [[1], [1], [7], [7], [4]]).stars() == 2
 }
 
+test "a lid that blows off counts against par, like any other pour" {
+  var at_par = Supper(:monday)
+  blow_off(edit at_par)
+  var over_par = copy at_par
+  play(edit at_par, [[7], [7], [4]])
+  play(edit over_par, [[1], [7], [7], [4]])
+  expect (at_par.stairway.pours, at_par.stars()) == ([14, 7, 7, 4], 3)
+  expect (over_par.stairway.pours, over_par.stars()) == ([14, 1, 7, 7, 4], 2)
+}
+
 test "a wet library leaves one star, and a hungry lodger none" {
   expect played(:monday, [[12], [7], [7], [4]]).stars() == 1
   starved = played(:monday, [[14], [14], [14]])
   expect starved.is_over() and starved.stars() == 0
+}
+
+test "a library that's wet from the mouse's gap costs the second star too" {
+  supper = played(:friday, [[7], [7], [7], [14], [9], [9], [9], [8], [1]])
+  expect supper.stairway.amount_at(:library(:mouse)) > 0
+  expect supper.stairway.amount_at(:library(:hedgehog)) == 0
+  expect supper.stars() == 1
 }
 
 test "the last pour takes only what's left in the pot" {
