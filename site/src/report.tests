@@ -36,6 +36,8 @@ test "a wet library leaves one star, and the table has every pour" {
   serve(tab, [12, 7, 7, 4])
   expect verdict_shown(tab) == ["Everyone’s fed, but the books are soaked"]
   expect tab.count(css(".earned .lit")) == 1
+  expect tab.texts(css(".totals .amount"))
+    == ["Bowls 18", "Library 5", "Moat 7", "Still in the pot 6"]
   expect tab.texts(css(".pours td:nth-child(2)")) == ["12", "7", "7", "4"]
   expect tab.texts(css(".pours .amount")) == [
     "Cat 2", "Library 5", "Moat 5",

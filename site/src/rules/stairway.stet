@@ -58,6 +58,9 @@ pub fn Stairway.amount_at(self, place: Place) -> Size { resting_at(place, @rests
 pub fn Stairway.places_of(self, pour: Int) -> List<Place> {
   // Once the stairs are clear, there's a place for every ladleful that was poured.
   claim if @is_still() { result.size == (@pours.get(pour) else 0) }
+  claim every place: Place {
+    result.count(it => it == place) == @rests.count(rest => rest == Rest { pour, place })
+  }
 
   @rests.filter(rest => rest.pour == pour).map(rest => rest.place).sorted_by(it => it.rank())
 }
