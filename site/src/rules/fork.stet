@@ -18,9 +18,20 @@ pub fn leaping(depth: Size, speed: Size, shape: Shape) -> Size {
     result == depth - shape.lip
   }
 
+  claim result == share_across(depth, speed, shape)
+
   above_lip = max(depth - shape.lip, 0)
   spare_speed = (speed - shape.gap).clamp(0, full_leap_margin)
   above_lip * spare_speed / full_leap_margin
+}
+
+// The same rule for claims to use, case by case and with no limit on the numbers.
+pub spec fn share_across(depth: Int, speed: Int, shape: Shape) -> Int {
+  claim 0 <= result <= max(depth - shape.lip, 0)
+
+  if depth <= shape.lip or speed <= shape.gap { return 0 }
+  if speed >= shape.gap + full_leap_margin { return depth - shape.lip }
+  (depth - shape.lip) * (speed - shape.gap) / full_leap_margin
 }
 
 // Divides a surge between the gap, the lodger's bowl, which has `room` for so many more, and the
@@ -37,15 +48,15 @@ pub fn divide(depth: Size, speed: Size, shape: Shape, room: Size) -> Split {
 
 pub proof fn faster_never_leaps_less(depth: Size, slow: Size, fast: Size, shape: Shape) {
   require slow <= fast
-  claim leaping(depth, slow, shape) <= leaping(depth, fast, shape)
+  claim share_across(depth, slow, shape) <= share_across(depth, fast, shape)
 }
 
 pub proof fn deeper_never_leaps_less(shallow: Size, deep: Size, speed: Size, shape: Shape) {
   require shallow <= deep
-  claim leaping(shallow, speed, shape) <= leaping(deep, speed, shape)
+  claim share_across(shallow, speed, shape) <= share_across(deep, speed, shape)
 }
 
 pub proof fn easier_shape_never_leaps_less(depth: Size, speed: Size, hard: Shape, easy: Shape) {
   require easy.gap <= hard.gap and easy.lip <= hard.lip
-  claim leaping(depth, speed, hard) <= leaping(depth, speed, easy)
+  claim share_across(depth, speed, hard) <= share_across(depth, speed, easy)
 }

@@ -3,6 +3,7 @@ import ./fork { Split, divide }
 import ./night { Night }
 import ./surge { Surge, ladlefuls_from, ladlefuls_in }
 import ./tower { Landing, fork_at }
+import ./ways { can_be_reached, coming_to_rest, rests_after, running_on, started_by }
 
 // Where a ladleful can end up. `library` and `moat` say which landing it fell from.
 pub type Place = bowl(Landing) | library(Landing) | moat(Landing) | rafters
@@ -41,6 +42,7 @@ pub type Stairway {
     ladlefuls_from(pour, @surges) + resting_from(pour, @rests) == (@pours.get(pour) else 0)
   }
   claim no_bowl_overflows(@night, @rests)
+  claim every rest in @rests { can_be_reached(rest.place) }
 
 spec fn no_bowl_overflows(night: Night, rests: [Rest]) -> Bool {
   every landing: Landing { resting_at(:bowl(landing), rests) <= night.appetite(landing) }
@@ -48,11 +50,17 @@ spec fn no_bowl_overflows(night: Night, rests: [Rest]) -> Bool {
 
 spec fn resting_from(pour: Int, rests: [Rest]) -> Int { rests.count(rest => rest.pour == pour) }
 
-pub fn resting_at(place: Place, rests: [Rest]) -> Size { rests.count(rest => rest.place == place) }
+pub spec fn resting_at(place: Place, rests: [Rest]) -> Int {
+  rests.count(rest => rest.place == place)
+}
 
 pub fn Stairway.new(night: Night) -> Stairway { Stairway { night } }
 
-pub fn Stairway.amount_at(self, place: Place) -> Size { resting_at(place, @rests) }
+pub fn Stairway.amount_at(self, place: Place) -> Size {
+  claim result == resting_at(place, @rests)
+
+  @rests.count(rest => rest.place == place)
+}
 
 // Where each ladleful of a pour has come to rest.
 pub fn Stairway.places_of(self, pour: Int) -> List<Place> {
@@ -87,6 +95,11 @@ pub fn Stairway.spatter_rafters(edit self, ladlefuls: Size) {
 pub fn Stairway.tick(edit self) {
   claim @pours == old @pours and @night == old @night
 
+  // Every surge runs on, and just those that reach a landing are shared out there.
+  spec ran = surge.run(old @surges)
+  claim @rests == rests_after(ran, @night, old @rests)
+  claim @surges == ran.filter(it => not it.has_arrived()) + started_by(ran, @night, old @rests)
+
   moved = surge.run(@surges)
   var running = List<Surge>(), starting = List<Surge>()
   for at, next in moved {
@@ -98,6 +111,10 @@ pub fn Stairway.tick(edit self) {
     }
 
     invariant no_bowl_overflows(@night, @rests)
+    invariant every rest in @rests { can_be_reached(rest.place) }
+    invariant @rests == rests_after(moved[..at], @night, old @rests)
+    invariant starting == started_by(moved[..at], @night, old @rests)
+    invariant running == moved[..at].filter(it => not it.has_arrived())
 
     if next.has_arrived() {
       arrive(next, @night, edit starting, edit @rests)
@@ -114,6 +131,8 @@ pub fn Stairway.tick(edit self) {
 fn arrive(surge: Surge, night: Night, edit starting: List<Surge>, edit rests: List<Rest>) {
   proved require no_bowl_overflows(night, rests)
   claim no_bowl_overflows(night, rests)
+  claim rests == old rests + coming_to_rest(surge, night, old rests)
+  claim starting == old starting + running_on(surge, night, old rests)
   claim ladlefuls_in(starting) + rests.size
     == ladlefuls_in(old starting) + old rests.size + surge.soup.size
   claim every pour: Int {
@@ -124,7 +143,7 @@ fn arrive(surge: Surge, night: Night, edit starting: List<Surge>, edit rests: Li
   }
 
   landing = surge.staircase
-  room = night.appetite(landing) - resting_at(:bowl(landing), rests)
+  room = night.appetite(landing) - rests.count(rest => rest.place == :bowl(landing))
   split = split_at(surge, night, room)
   (leaping, behind) = (surge.soup[..split.leaping], surge.soup[split.leaping..])
   (served, turning) = (behind[..split.served], behind[split.served..])
@@ -143,6 +162,9 @@ fn arrive(surge: Surge, night: Night, edit starting: List<Surge>, edit rests: Li
 }
 
 fn split_at(surge: Surge, night: Night, room: Size) -> Split {
+  claim result.leaping == ways.leapers(surge, night)
+  claim result.served == ways.helping(surge, night, room)
+
   if fork_at(surge.staircase) is some(fork) {
     return divide(surge.depth(), surge.speed, night.shape(surge.staircase, fork), room)
   }

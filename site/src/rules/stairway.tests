@@ -31,6 +31,16 @@ test "soup that leaps the hedgehog's gap lands in the library" {
   expect settled(:monday, [12]).in_library() > 0
 }
 
+test "soup that leaps the mouse's gap lands in the library, and the rest turns down to the toad" {
+  // Five ladlefuls are above the lip, and this speed is halfway to a full leap.
+  var starting = List<Surge>(), rests = List<Rest>()
+  surge = Surge { staircase: :mouse, soup: [0, 1, 2, 3, 4, 5], speed: 620 }
+  arrive(surge, :wednesday, edit starting, edit rests)
+  expect rests.map(rest => (rest.pour, rest.place))
+    == [(2, :bowl(:mouse)), (0, :library(:mouse)), (1, :library(:mouse))]
+  expect starting == [Surge { staircase: :toad, soup: [3, 4, 5], speed: 310 }]
+}
+
 test "the same surge divides differently on a landing of another shape" {
   // Ten ladlefuls reach the cat at a speed of 860. Eight clear her usual gap, but Saturday's is
   // wider and has a higher lip, so only two do.
