@@ -1,6 +1,7 @@
 // All the soup that has left the cauldron, whether it's still on the stairs or has come to rest.
 import ./fork { Split, divide }
 import ./night { Night }
+import ./overtaking { is_in_file }
 import ./surge { Surge, ladlefuls_from, ladlefuls_in }
 import ./tower { Landing, fork_at }
 import ./ways { can_be_reached, coming_to_rest, rests_after, running_on, started_by }
@@ -43,6 +44,8 @@ pub type Stairway {
   }
   claim no_bowl_overflows(@night, @rests)
   claim every rest in @rests { can_be_reached(rest.place) }
+  // No surge is ever ahead of one that came onto its staircase before it.
+  claim is_in_file(@surges, 0)
 
 spec fn no_bowl_overflows(night: Night, rests: [Rest]) -> Bool {
   every landing: Landing { resting_at(:bowl(landing), rests) <= night.appetite(landing) }
@@ -114,6 +117,8 @@ pub fn Stairway.tick(edit self) {
     invariant every rest in @rests { can_be_reached(rest.place) }
     invariant @rests == rests_after(moved[..at], @night, old @rests)
     invariant starting == started_by(moved[..at], @night, old @rests)
+    invariant every it in starting { it.distance == 0 }
+    invariant is_in_file(running + moved[at..], 0)
     invariant running == moved[..at].filter(it => not it.has_arrived())
 
     if next.has_arrived() {

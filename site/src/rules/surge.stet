@@ -1,11 +1,12 @@
 // How surges run down a staircase, and what happens when one catches up with another.
+import ./overtaking { is_carried, is_in_file, leaders_go_on, next_speed, reach, soup_on }
 import ./tower { Landing, top }
 
 // Soup doesn't run any faster for being deeper than this.
 const deepest_that_counts = 20
 
 // Each tick, a surge's speed closes one part in this many of the difference from its pace.
-const inertia = 32
+pub const inertia = 32
 
 // `soup` has an item for each ladleful, front first, and that's the number of the pour it came
 // from. `distance` is how far down its staircase the surge has run.
@@ -27,6 +28,11 @@ pub fn pace(depth: Size, staircase: Landing) -> Size {
   260 + 6 * counted * counted + staircase.slope
 }
 
+pub proof fn deeper_never_runs_slower(shallow: Size, deep: Size, staircase: Landing) {
+  require shallow <= deep
+  claim pace(shallow, staircase) <= pace(deep, staircase)
+}
+
 // A surge as it leaves the cauldron.
 pub fn poured(pour: Int, ladlefuls: Size) -> Surge {
   Surge { staircase: top, soup: List.filled(ladlefuls, pour), speed: pace(ladlefuls, top) }
@@ -36,6 +42,7 @@ fn Surge.moved_on(self) -> Surge {
   // Soup never sticks on the stairs.
   claim result.distance > @distance
   claim result.soup == @soup and result.staircase == @staircase
+  claim result.speed == next_speed(self) and result.distance == reach(self)
 
   speed = @speed + (pace(@depth(), @staircase) - @speed) / inertia
   Surge { ..self, speed, distance: @distance + speed, has_just_overtaken: false }
@@ -66,12 +73,28 @@ pub fn run(surges: [Surge]) -> List<Surge> {
   claim ladlefuls_in(result) == ladlefuls_in(surges)
   claim every pour: Int { ladlefuls_from(pour, result) == ladlefuls_from(pour, surges) }
 
+  // No surge is left level with one that it was following, or past it, and no ladleful changes
+  // places with another. So surges that meet have been joined, with the slow soup in front.
+  claim is_in_file(result, 1)
+  claim every staircase: Landing { soup_on(staircase, result) == soup_on(staircase, surges) }
+
+  // No others are joined, and joining doesn't cost a surge any speed or depth.
+  claim leaders_go_on(surges, surges.size, result)
+  claim every surge in surges { is_carried(surge, result) }
+
   var moved = List<Surge>()
-  for surge in surges {
+  for done, surge in surges {
+    invariant is_in_file(moved, 1)
+    invariant every it: Landing { soup_on(it, moved) == soup_on(it, surges[..done]) }
+    invariant leaders_go_on(surges, done, moved)
+    invariant every at in 0..done { is_carried(surges[at], moved) }
+
     chaser = surge.moved_on()
     ahead = moved.find_last_where(other => other.staircase == chaser.staircase)
     if ahead is some(at) and moved[at].distance <= chaser.distance {
+      spec before = moved
       moved[at] = moved[at].swept_up_by(chaser)
+      proof overtaking.joining_keeps_order(before, moved, at, chaser)
     } else {
       moved.push(chaser)
     }

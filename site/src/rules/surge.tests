@@ -44,3 +44,14 @@ test "a chaser joins the nearest surge ahead of it" {
   near = Surge { ..poured(2, 1), distance: 100 }
   expect run([far, near, poured(3, 10)]).map(surge => surge.depth()) == [1, 11]
 }
+
+test "on every staircase, a chaser joins as soon as it draws level, and not before" {
+  for staircase in Landing.all {
+    slow = Surge { staircase, soup: [1], speed: pace(1, staircase) }
+    fast = Surge { staircase, soup: List.filled(10, 2), speed: pace(10, staircase) }
+    gain = fast.speed - slow.speed
+    level = run([Surge { ..slow, distance: gain }, fast])
+    expect level.map(it => (it.staircase, it.soup)) == [(staircase, [1] + fast.soup)]
+    expect run([Surge { ..slow, distance: gain + 1 }, fast]).size == 2
+  }
+}
