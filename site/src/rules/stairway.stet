@@ -46,6 +46,16 @@ pub type Stairway {
   claim every rest in @rests { can_be_reached(rest.place) }
   // No surge is ever ahead of one that came onto its staircase before it.
   claim is_in_file(@surges, 0)
+  claim every method { keeps_the_past(old self, self) }
+
+// Soup that's at rest stays where it is, and a pour that's been made is never taken back.
+pub spec fn keeps_the_past(before: Stairway, after: Stairway) -> Bool {
+  after.night == before.night
+    and after.rests.size >= before.rests.size
+    and after.rests[..before.rests.size] == before.rests
+    and after.pours.size >= before.pours.size
+    and after.pours[..before.pours.size] == before.pours
+}
 
 spec fn no_bowl_overflows(night: Night, rests: [Rest]) -> Bool {
   every landing: Landing { resting_at(:bowl(landing), rests) <= night.appetite(landing) }
@@ -56,6 +66,8 @@ spec fn resting_from(pour: Int, rests: [Rest]) -> Int { rests.count(rest => rest
 pub spec fn resting_at(place: Place, rests: [Rest]) -> Int {
   rests.count(rest => rest.place == place)
 }
+
+pub spec fn on_rafters(rests: [Rest]) -> Int { resting_at(:rafters, rests) }
 
 pub fn Stairway.new(night: Night) -> Stairway { Stairway { night } }
 
@@ -81,7 +93,8 @@ pub fn Stairway.in_library(self) -> Size { @rests.count(rest => rest.place is :l
 pub fn Stairway.is_still(self) -> Bool { @surges.is_empty() }
 
 pub fn Stairway.pour(edit self, ladlefuls: Size) {
-  claim @pours == old @pours + [ladlefuls] and @night == old @night
+  claim @pours == old @pours + [ladlefuls] and @rests == old @rests
+  claim @surges == old @surges + [surge.poured(old @pours.size, ladlefuls)]
 
   @surges.push(surge.poured(@pours.size, ladlefuls))
   @pours.push(ladlefuls)
@@ -89,14 +102,15 @@ pub fn Stairway.pour(edit self, ladlefuls: Size) {
 
 // A pour that goes straight up, and never reaches the stairs.
 pub fn Stairway.spatter_rafters(edit self, ladlefuls: Size) {
-  claim @pours == old @pours + [ladlefuls] and @night == old @night
+  claim @pours == old @pours + [ladlefuls] and @surges == old @surges
+  claim on_rafters(@rests) == on_rafters(old @rests) + ladlefuls
 
   lay_down(edit @rests, List.filled(ladlefuls, @pours.size), :rafters)
   @pours.push(ladlefuls)
 }
 
 pub fn Stairway.tick(edit self) {
-  claim @pours == old @pours and @night == old @night
+  claim @pours == old @pours and on_rafters(@rests) == on_rafters(old @rests)
 
   // Every surge runs on, and just those that reach a landing are shared out there.
   spec ran = surge.run(old @surges)
@@ -115,6 +129,7 @@ pub fn Stairway.tick(edit self) {
 
     invariant no_bowl_overflows(@night, @rests)
     invariant every rest in @rests { can_be_reached(rest.place) }
+    invariant on_rafters(@rests) == on_rafters(old @rests)
     invariant @rests == rests_after(moved[..at], @night, old @rests)
     invariant starting == started_by(moved[..at], @night, old @rests)
     invariant every it in starting { it.distance == 0 }
@@ -135,7 +150,7 @@ pub fn Stairway.tick(edit self) {
 // and to the soup that's at rest.
 fn arrive(surge: Surge, night: Night, edit starting: List<Surge>, edit rests: List<Rest>) {
   proved require no_bowl_overflows(night, rests)
-  claim no_bowl_overflows(night, rests)
+  claim no_bowl_overflows(night, rests) and on_rafters(rests) == on_rafters(old rests)
   claim rests == old rests + coming_to_rest(surge, night, old rests)
   claim starting == old starting + running_on(surge, night, old rests)
   claim ladlefuls_in(starting) + rests.size
@@ -190,6 +205,7 @@ fn lay_down(edit rests: List<Rest>, soup: [Int], place: Place) {
 // Runs on until all the soup has come to rest.
 pub fn Stairway.settle(edit self) {
   claim @is_still() and @pours == old @pours
+  claim on_rafters(@rests) == on_rafters(old @rests)
 
   while not @is_still() { @tick() }
 }

@@ -1,7 +1,7 @@
 // One night's game: the pot, its lid, and the stairs below.
 import ./lid { Lid, blows_off, keeps_warning }
 import ./night { Night }
-import ./stairway { Stairway }
+import ./stairway { Stairway, keeps_the_past, on_rafters }
 import ./surge { ladlefuls_in }
 import ./tower { Landing }
 
@@ -9,6 +9,12 @@ import ./tower { Landing }
 pub type Supper { pub readonly pot: Size, pub readonly lid: Lid, pub readonly stairway: Stairway }
   // Every ladleful that the night began with is in the pot, on the stairs or at rest.
   claim @pot + ladlefuls_in(@stairway.surges) + @stairway.rests.size == @stairway.night.pot
+  claim every method { keeps_the_past(old @stairway, @stairway) }
+  // Only the passing of time can rattle the lid, take it off or put soup on the rafters.
+  claim every method except [tick] { @lid == old @lid or @lid is :resting | :held(0) }
+  claim every method except [tick] {
+    on_rafters(@stairway.rests) == on_rafters(old @stairway.rests)
+  }
 
 pub fn Supper.new(night: Night) -> Supper {
   claim result.lid == :resting and result.pot == night.pot
@@ -76,6 +82,10 @@ pub fn Supper.tick(edit self) {
   } else {
     @pot == old @pot and @stairway.pours == old @stairway.pours
   }
+
+  // That froth is all the soup that ever reaches the rafters.
+  claim on_rafters(@stairway.rests)
+    == on_rafters(old @stairway.rests) + (if blows_off(old @lid, @lid) { old @froth() } else { 0 })
 
   @stairway.tick()
   next = @lid.next(@night().lid_limit)

@@ -35,6 +35,8 @@ pub proof fn deeper_never_runs_slower(shallow: Size, deep: Size, staircase: Land
 
 // A surge as it leaves the cauldron.
 pub fn poured(pour: Int, ladlefuls: Size) -> Surge {
+  claim result.staircase == :cat and result.distance == 0 and result.speed == pace(ladlefuls, :cat)
+
   Surge { staircase: top, soup: List.filled(ladlefuls, pour), speed: pace(ladlefuls, top) }
 }
 
