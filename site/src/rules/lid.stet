@@ -37,6 +37,14 @@ pub fn Lid.froth(self, limit: LidLimit) -> Size {
 // The lid a tick later.
 pub fn Lid.next(self, limit: LidLimit) -> Lid {
   claim keeps_warning(self, result)
+  claim if @is_on_time(limit) { result.is_on_time(limit) }
+
+  // Holding on never loses any froth until the lid blows off, and skips no size.
+  claim if @is_on_time(limit) and @is_down() and not blows_off(self, result) {
+    result.is_down() and 0 <= result.froth(limit) - @froth(limit) <= 1
+  }
+
+  claim if not @is_down() { not result.is_down() }
 
   calm_ticks = (first_rattling_size(limit) - 1) * ticks_a_ladleful
   match self {
@@ -44,6 +52,16 @@ pub fn Lid.next(self, limit: LidLimit) -> Lid {
     :held(ticks) => if ticks + 1 < calm_ticks { :held(ticks + 1) } else { :rattling(0) }
     :rattling(ticks) => if ticks + 1 < warning_ticks { :rattling(ticks + 1) } else { :off(0) }
     :off(ticks) => if ticks + 1 < flight_ticks { :off(ticks + 1) } else { :resting }
+  }
+}
+
+// Whether the lid hasn't yet spent longer in its state than it's meant to.
+pub spec fn Lid.is_on_time(self, limit: LidLimit) -> Bool {
+  match self {
+    :resting => true
+    :held(ticks) => ticks < (limit - rattle_margin - 1) * ticks_a_ladleful
+    :rattling(ticks) => ticks < warning_ticks
+    :off(ticks) => ticks < flight_ticks
   }
 }
 

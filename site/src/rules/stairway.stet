@@ -69,6 +69,12 @@ pub spec fn resting_at(place: Place, rests: [Rest]) -> Int {
 
 pub spec fn on_rafters(rests: [Rest]) -> Int { resting_at(:rafters, rests) }
 
+pub spec fn is_fed(stairway: Stairway) -> Bool {
+  every landing: Landing {
+    resting_at(:bowl(landing), stairway.rests) == stairway.night.appetite(landing)
+  }
+}
+
 pub fn Stairway.new(night: Night) -> Stairway { Stairway { night } }
 
 pub fn Stairway.amount_at(self, place: Place) -> Size {
@@ -88,6 +94,12 @@ pub fn Stairway.places_of(self, pour: Int) -> List<Place> {
   @rests.filter(rest => rest.pour == pour).map(rest => rest.place).sorted_by(it => it.rank())
 }
 
+pub fn Stairway.is_everyone_fed(self) -> Bool {
+  claim result == is_fed(self)
+
+  Landing.all.all(it => @amount_at(:bowl(it)) == @night.appetite(it))
+}
+
 pub fn Stairway.in_library(self) -> Size { @rests.count(rest => rest.place is :library(_)) }
 
 pub fn Stairway.is_still(self) -> Bool { @surges.is_empty() }
@@ -104,6 +116,7 @@ pub fn Stairway.pour(edit self, ladlefuls: Size) {
 pub fn Stairway.spatter_rafters(edit self, ladlefuls: Size) {
   claim @pours == old @pours + [ladlefuls] and @surges == old @surges
   claim on_rafters(@rests) == on_rafters(old @rests) + ladlefuls
+  claim is_fed(self) == is_fed(old self)
 
   lay_down(edit @rests, List.filled(ladlefuls, @pours.size), :rafters)
   @pours.push(ladlefuls)
@@ -115,7 +128,7 @@ pub fn Stairway.tick(edit self) {
   // Every surge runs on, and just those that reach a landing are shared out there.
   spec ran = surge.run(old @surges)
   claim @rests == rests_after(ran, @night, old @rests)
-  claim @surges == ran.filter(it => not it.has_arrived()) + started_by(ran, @night, old @rests)
+  claim @surges == ways.surges_after(ran, @night, old @rests)
 
   moved = surge.run(@surges)
   var running = List<Surge>(), starting = List<Surge>()

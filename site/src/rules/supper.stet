@@ -1,14 +1,18 @@
 // One night's game: the pot, its lid, and the stairs below.
 import ./lid { Lid, blows_off, keeps_warning }
 import ./night { Night }
-import ./stairway { Stairway, keeps_the_past, on_rafters }
+import ./stairway { Stairway, is_fed, keeps_the_past, on_rafters }
 import ./surge { ladlefuls_in }
 import ./tower { Landing }
+import ./ways
 
 // Froth counts as part of the `pot` until it leaves.
 pub type Supper { pub readonly pot: Size, pub readonly lid: Lid, pub readonly stairway: Stairway }
   // Every ladleful that the night began with is in the pot, on the stairs or at rest.
   claim @pot + ladlefuls_in(@stairway.surges) + @stairway.rests.size == @stairway.night.pot
+  // The lid is only ever down while there's soup to pour and someone who wants it.
+  claim if @lid.is_down() { @pot > 0 and not is_fed(@stairway) }
+  claim @lid.is_on_time(@stairway.night.lid_limit)
   claim every method { keeps_the_past(old @stairway, @stairway) }
   // Only the passing of time can rattle the lid, take it off or put soup on the rafters.
   claim every method except [tick] { @lid == old @lid or @lid is :resting | :held(0) }
@@ -24,7 +28,16 @@ pub fn Supper.new(night: Night) -> Supper {
 
 pub fn Supper.night(self) -> Night { @stairway.night }
 
-pub fn Supper.froth(self) -> Size { min(@lid.froth(@night().lid_limit), @pot) }
+pub fn Supper.froth(self) -> Size {
+  // No pour is empty, or more than the lid or the pot holds.
+  claim if @lid.is_down() {
+    1 <= result <= min(@stairway.night.lid_limit, @pot)
+  } else {
+    result == 0
+  }
+
+  min(@lid.froth(@night().lid_limit), @pot)
+}
 
 pub fn Supper.served(self, landing: Landing) -> Size { @stairway.amount_at(:bowl(landing)) }
 
@@ -32,7 +45,7 @@ pub fn Supper.still_wants(self, landing: Landing) -> Size {
   @night().appetite(landing) - @served(landing)
 }
 
-pub fn Supper.is_everyone_fed(self) -> Bool { Landing.all.all(it => @still_wants(it) == 0) }
+pub fn Supper.is_everyone_fed(self) -> Bool { @stairway.is_everyone_fed() }
 
 pub fn Supper.is_library_dry(self) -> Bool { @stairway.in_library() == 0 }
 
@@ -41,10 +54,17 @@ pub fn Supper.can_press(self) -> Bool { @lid == :resting and @pot > 0 and not @i
 // Whether anything will change as time passes.
 pub fn Supper.is_stirring(self) -> Bool { @lid != :resting or not @stairway.is_still() }
 
-pub fn Supper.is_over(self) -> Bool { not @is_stirring() and not @can_press() }
+pub fn Supper.is_over(self) -> Bool {
+  claim result
+    == (@lid == :resting and @stairway.surges.is_empty() and (@pot == 0 or is_fed(@stairway)))
+
+  not @is_stirring() and not @can_press()
+}
 
 pub fn Supper.press(edit self) {
-  claim @lid == old @lid or @lid == :held(0)
+  spec is_wanted = old @lid == :resting and old @pot > 0 and not is_fed(old @stairway)
+  claim @lid == (if is_wanted { :held(0) } else { old @lid })
+  claim @pot == old @pot and identical(@stairway, old @stairway)
 
   if @can_press() { @lid = :held(0) }
 }
@@ -55,6 +75,12 @@ pub fn Supper.release(edit self) {
     @lid == :resting and @stairway.pours == old @stairway.pours + [old @froth()]
   } else {
     identical(self, old self)
+  }
+
+  claim @stairway.rests == old @stairway.rests
+  claim if old @lid.is_down() {
+    @stairway.surges
+      == old @stairway.surges + [surge.poured(old @stairway.pours.size, old @froth())]
   }
 
   if not @lid.is_down() { return }
@@ -69,11 +95,23 @@ pub fn Supper.simmer_down(edit self) {
   claim @lid == (if old @lid.is_down() { :resting } else { old @lid })
   claim @pot == old @pot and identical(@stairway, old @stairway)
 
+  // The page doesn't look for a result to save after this.
+  claim @is_over() == old @is_over()
+
   if @lid.is_down() { @lid = :resting }
 }
 
 pub fn Supper.tick(edit self) {
   claim keeps_warning(old @lid, @lid)
+
+  // The lid goes its own way, unless the last bowl fills while it's down.
+  claim if old @lid.is_down() and is_fed(@stairway) {
+    @lid == :resting
+  } else {
+    @lid == (old @lid).next(@stairway.night.lid_limit)
+  }
+
+  claim if old @is_over() { self == old self }
 
   // Waiting costs no soup and no pour, except in the tick when the lid comes off. Then it costs the
   // froth, and that counts as a pour.
@@ -83,13 +121,19 @@ pub fn Supper.tick(edit self) {
     @pot == old @pot and @stairway.pours == old @stairway.pours
   }
 
+  // The stairs run just as they would with no lid, which is how the forecast runs them.
+  spec ran = surge.run(old @stairway.surges)
+  spec landed = ways.rests_after(ran, old @stairway.night, old @stairway.rests)
+  claim @stairway.surges == ways.surges_after(ran, @stairway.night, old @stairway.rests)
+  claim @stairway.rests.size >= landed.size and @stairway.rests[..landed.size] == landed
+
   // That froth is all the soup that ever reaches the rafters.
   claim on_rafters(@stairway.rests)
     == on_rafters(old @stairway.rests) + (if blows_off(old @lid, @lid) { old @froth() } else { 0 })
 
   @stairway.tick()
-  next = @lid.next(@night().lid_limit)
-  if @lid.is_down() and @is_everyone_fed() {
+  next = @lid.next(@stairway.night.lid_limit)
+  if @lid.is_down() and @stairway.is_everyone_fed() {
     // Nobody wants this froth now, and the player shouldn't be made to pour it.
     @lid = :resting
   } else if @lid.is_down() and next is :off(_) {
@@ -107,15 +151,11 @@ pub type Stars = Int where 0 <= it <= 3
 // There's a star for filling every bowl, a second if the library is dry too, and a third if that
 // took no more pours than par.
 pub fn Supper.stars(self) -> Stars {
-  spec night = @stairway.night
-  spec is_fed = every landing: Landing {
-    @stairway.rests.count(rest => rest.place == :bowl(landing)) == night.appetite(landing)
-  }
-
   spec is_dry = every rest in @stairway.rests { rest.place is not :library(_) }
-  claim (result >= 1) == is_fed
-  claim (result >= 2) == (is_fed and is_dry)
-  claim (result == 3) == (is_fed and is_dry and @stairway.pours.size <= night.par)
+  spec is_within_par = @stairway.pours.size <= @stairway.night.par
+  claim (result >= 1) == is_fed(@stairway)
+  claim (result >= 2) == (is_fed(@stairway) and is_dry)
+  claim (result == 3) == (is_fed(@stairway) and is_dry and is_within_par)
 
   if not @is_everyone_fed() { return 0 }
   if not @is_library_dry() { return 1 }

@@ -119,3 +119,8 @@ pub spec fn started_by(surges: [Surge], night: Night, rests: [Rest]) -> [Surge] 
   if not last.has_arrived() { return started }
   started + running_on(last, night, rests_after(earlier, night, rests))
 }
+
+// All that's then on the stairs.
+pub spec fn surges_after(surges: [Surge], night: Night, rests: [Rest]) -> [Surge] {
+  surges.filter(it => not it.has_arrived()) + started_by(surges, night, rests)
+}
