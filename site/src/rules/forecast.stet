@@ -1,10 +1,13 @@
 // Looks ahead by playing a copy of the supper, so that a forecast follows the game's own rules.
 import ./stairway { Place, Stairway }
 import ./supper { Supper }
+import ./surge { ladlefuls_in }
 import ./tower { Landing }
 
 // Where everything comes to rest if the player lets go of the lid now, and pours nothing more.
 pub fn outcome(supper: Supper) -> Stairway {
+  claim terminates
+
   var future = copy supper
   future.release()
   settled(future.stairway)
@@ -12,6 +15,9 @@ pub fn outcome(supper: Supper) -> Stairway {
 
 // Where each ladleful that's now froth or on the stairs would end up, in that outcome.
 pub fn still_to_land(supper: Supper) -> List<Place> {
+  claim terminates
+  claim result.size == supper.froth() + ladlefuls_in(supper.stairway.surges)
+
   outcome(supper).rests[supper.stairway.rests.size..].map(rest => rest.place)
 }
 
@@ -19,6 +25,8 @@ pub type Outlook = more_to_pour | enough_on_its_way | too_little_left
 
 // How things stand once the soup that's already poured has landed.
 pub fn outlook(supper: Supper) -> Outlook {
+  claim terminates
+
   future = settled(supper.stairway)
   wanted = Landing.all.sum(it => supper.night().appetite(it) - future.amount_at(:bowl(it)))
   if wanted == 0 { return :enough_on_its_way }
@@ -32,15 +40,24 @@ pub data Prospect { size: Size, places: List<Place>, wets_library: Bool }
 // A prospect for each size that's still to be had in this hold. If the lid isn't being held,
 // they're for a hold that starts once the stairs are clear.
 pub fn prospects(supper: Supper) -> List<Prospect> {
+  claim terminates
+
   var future = copy supper, found = List<Prospect>()
   if not future.lid.is_down() {
-    while future.is_stirring() { future.tick() }
+    while future.is_stirring() {
+      decreases future.stir_left()
+
+      future.tick()
+    }
+
     future.press()
   }
 
   pour = future.stairway.pours.size
   wet_anyway = settled(future.stairway).in_library()
   while future.lid.is_down() {
+    decreases future.stir_left()
+
     size = future.froth()
     outcomes = hold_through(edit future, size)
     found.push(Prospect {
@@ -56,8 +73,19 @@ pub fn prospects(supper: Supper) -> List<Prospect> {
 // Holds on until the froth is no longer this size, and returns what letting go would have done.
 // With soup on the stairs, one tick can decide who overtakes whom, so every tick is tried.
 fn hold_through(edit supper: Supper, size: Size) -> List<Stairway> {
+  proved require supper.lid.is_down() and supper.froth() == size
+  claim supper.stir_left() < old supper.stir_left() and not result.is_empty()
+
   var outcomes = List<Stairway>(), is_decided = false
   while supper.froth() == size {
+    invariant if outcomes.is_empty() {
+      not is_decided and supper == old supper
+    } else {
+      supper.stir_left() < old supper.stir_left()
+    }
+
+    decreases supper.stir_left()
+
     if not is_decided { outcomes.push(outcome(supper)) }
     is_decided = supper.stairway.is_still()
     supper.tick()

@@ -37,7 +37,9 @@ pub fn Lid.froth(self, limit: LidLimit) -> Size {
 // The lid a tick later.
 pub fn Lid.next(self, limit: LidLimit) -> Lid {
   claim keeps_warning(self, result)
-  claim if @is_on_time(limit) { result.is_on_time(limit) }
+  claim if @is_on_time(limit) {
+    result.is_on_time(limit) and result.ticks_left(limit) == max(@ticks_left(limit) - 1, 0)
+  }
 
   // Holding on never loses any froth until the lid blows off, and skips no size.
   claim if @is_on_time(limit) and @is_down() and not blows_off(self, result) {
@@ -59,11 +61,23 @@ pub fn Lid.next(self, limit: LidLimit) -> Lid {
 pub spec fn Lid.is_on_time(self, limit: LidLimit) -> Bool {
   match self {
     :resting => true
-    :held(ticks) => ticks < (limit - rattle_margin - 1) * ticks_a_ladleful
+    :held(ticks) => ticks < calm_time(limit)
     :rattling(ticks) => ticks < warning_ticks
     :off(ticks) => ticks < flight_ticks
   }
 }
+
+// How many ticks it would take the lid to come to rest, if nobody let go of it.
+pub spec fn Lid.ticks_left(self, limit: LidLimit) -> Int {
+  match self {
+    :resting => 0
+    :held(ticks) => calm_time(limit) - ticks + warning_ticks + flight_ticks
+    :rattling(ticks) => warning_ticks - ticks + flight_ticks
+    :off(ticks) => flight_ticks - ticks
+  }
+}
+
+spec fn calm_time(limit: LidLimit) -> Int { (limit - rattle_margin - 1) * ticks_a_ladleful }
 
 pub spec fn blows_off(before: Lid, after: Lid) -> Bool {
   before is :rattling(_) and after is :off(_)

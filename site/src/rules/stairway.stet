@@ -1,4 +1,5 @@
 // All the soup that has left the cauldron, whether it's still on the stairs or has come to rest.
+import ./clearing { length_below, way_left }
 import ./fork { Split, divide }
 import ./night { Night }
 import ./overtaking { is_in_file }
@@ -46,6 +47,8 @@ pub type Stairway {
   claim every rest in @rests { can_be_reached(rest.place) }
   // No surge is ever ahead of one that came onto its staircase before it.
   claim is_in_file(@surges, 0)
+  // No surge is left waiting at a landing, or runs on past it.
+  claim every surge in @surges { surge.distance < surge.staircase.length }
   claim every method { keeps_the_past(old self, self) }
 
 // Soup that's at rest stays where it is, and a pour that's been made is never taken back.
@@ -124,6 +127,7 @@ pub fn Stairway.spatter_rafters(edit self, ladlefuls: Size) {
 
 pub fn Stairway.tick(edit self) {
   claim @pours == old @pours and on_rafters(@rests) == on_rafters(old @rests)
+  claim way_left(@surges) <= way_left(old @surges) - old @surges.size
 
   // Every surge runs on, and just those that reach a landing are shared out there.
   spec ran = surge.run(old @surges)
@@ -147,6 +151,7 @@ pub fn Stairway.tick(edit self) {
     invariant starting == started_by(moved[..at], @night, old @rests)
     invariant every it in starting { it.distance == 0 }
     invariant is_in_file(running + moved[at..], 0)
+    invariant way_left(running) + way_left(starting) <= way_left(moved[..at])
     invariant running == moved[..at].filter(it => not it.has_arrived())
 
     if next.has_arrived() {
@@ -166,6 +171,7 @@ fn arrive(surge: Surge, night: Night, edit starting: List<Surge>, edit rests: Li
   claim no_bowl_overflows(night, rests) and on_rafters(rests) == on_rafters(old rests)
   claim rests == old rests + coming_to_rest(surge, night, old rests)
   claim starting == old starting + running_on(surge, night, old rests)
+  claim way_left(starting) <= way_left(old starting) + length_below(surge.staircase)
   claim ladlefuls_in(starting) + rests.size
     == ladlefuls_in(old starting) + old rests.size + surge.soup.size
   claim every pour: Int {
@@ -217,8 +223,13 @@ fn lay_down(edit rests: List<Rest>, soup: [Int], place: Place) {
 
 // Runs on until all the soup has come to rest.
 pub fn Stairway.settle(edit self) {
+  claim terminates
   claim @is_still() and @pours == old @pours
   claim on_rafters(@rests) == on_rafters(old @rests)
 
-  while not @is_still() { @tick() }
+  while not @is_still() {
+    decreases way_left(@surges)
+
+    @tick()
+  }
 }

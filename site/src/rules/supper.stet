@@ -1,4 +1,5 @@
 // One night's game: the pot, its lid, and the stairs below.
+import ./clearing { way_left }
 import ./lid { Lid, blows_off, keeps_warning }
 import ./night { Night }
 import ./stairway { Stairway, is_fed, keeps_the_past, on_rafters }
@@ -61,6 +62,13 @@ pub fn Supper.is_over(self) -> Bool {
   not @is_stirring() and not @can_press()
 }
 
+// No more ticks than this can pass before nothing's stirring.
+pub spec fn Supper.stir_left(self) -> Int {
+  claim result >= 0
+
+  @lid.ticks_left(@stairway.night.lid_limit) + way_left(@stairway.surges)
+}
+
 pub fn Supper.press(edit self) {
   spec is_wanted = old @lid == :resting and old @pot > 0 and not is_fed(old @stairway)
   claim @lid == (if is_wanted { :held(0) } else { old @lid })
@@ -111,7 +119,7 @@ pub fn Supper.tick(edit self) {
     @lid == (old @lid).next(@stairway.night.lid_limit)
   }
 
-  claim if old @is_over() { self == old self }
+  claim if old @is_stirring() { @stir_left() < old @stir_left() } else { self == old self }
 
   // Waiting costs no soup and no pour, except in the tick when the lid comes off. Then it costs the
   // froth, and that counts as a pour.

@@ -1,4 +1,5 @@
 // How surges run down a staircase, and what happens when one catches up with another.
+import ./clearing { way_left }
 import ./overtaking { is_carried, is_in_file, leaders_go_on, next_speed, reach, soup_on }
 import ./tower { Landing, top }
 
@@ -84,12 +85,17 @@ pub fn run(surges: [Surge]) -> List<Surge> {
   claim leaders_go_on(surges, surges.size, result)
   claim every surge in surges { is_carried(surge, result) }
 
+  // Every surge that has any way to go gets some of the way.
+  spec are_under_way = every surge in surges { not surge.has_arrived() }
+  claim if are_under_way { way_left(result) <= way_left(surges) - surges.size }
+
   var moved = List<Surge>()
   for done, surge in surges {
     invariant is_in_file(moved, 1)
     invariant every it: Landing { soup_on(it, moved) == soup_on(it, surges[..done]) }
     invariant leaders_go_on(surges, done, moved)
     invariant every at in 0..done { is_carried(surges[at], moved) }
+    invariant if are_under_way { way_left(moved) <= way_left(surges[..done]) - done }
 
     chaser = surge.moved_on()
     ahead = moved.find_last_where(other => other.staircase == chaser.staircase)

@@ -7,7 +7,7 @@ import ./surge { Surge }
 import ./tower { Landing, fork_at }
 
 // The staircase around a landing's corner. A dead end has none.
-spec fn turns_onto(landing: Landing) -> Landing? {
+pub spec fn turns_onto(landing: Landing) -> Landing? {
   match landing {
     :cat => Landing.owl
     :owl => Landing.mouse
@@ -19,7 +19,7 @@ spec fn turns_onto(landing: Landing) -> Landing? {
 }
 
 // The staircase on the far side of a landing's gap.
-spec fn leaps_onto(landing: Landing) -> Landing? {
+pub spec fn leaps_onto(landing: Landing) -> Landing? {
   match landing {
     :cat => Landing.ghost
     :owl => Landing.bat
