@@ -7,6 +7,7 @@ import ./tower { Landing }
 // Where everything comes to rest if the player lets go of the lid now, and pours nothing more.
 pub fn outcome(supper: Supper) -> Stairway {
   claim terminates
+  claim never panics
 
   var future = copy supper
   future.release()
@@ -16,6 +17,7 @@ pub fn outcome(supper: Supper) -> Stairway {
 // Where each ladleful that's now froth or on the stairs would end up, in that outcome.
 pub fn still_to_land(supper: Supper) -> List<Place> {
   claim terminates
+  claim never panics
   claim result.size == supper.froth() + ladlefuls_in(supper.stairway.surges)
 
   outcome(supper).rests[supper.stairway.rests.size..].map(rest => rest.place)
@@ -26,6 +28,7 @@ pub type Outlook = more_to_pour | enough_on_its_way | too_little_left
 // How things stand once the soup that's already poured has landed.
 pub fn outlook(supper: Supper) -> Outlook {
   claim terminates
+  claim never panics
 
   future = settled(supper.stairway)
   wanted = Landing.all.sum(it => supper.night().appetite(it) - future.amount_at(:bowl(it)))
@@ -41,6 +44,7 @@ pub data Prospect { size: Size, places: List<Place>, wets_library: Bool }
 // they're for a hold that starts once the stairs are clear.
 pub fn prospects(supper: Supper) -> List<Prospect> {
   claim terminates
+  claim never panics
 
   var future = copy supper, found = List<Prospect>()
   if not future.lid.is_down() {

@@ -3,7 +3,7 @@ import ./clearing { length_below, way_left }
 import ./fork { Split, divide }
 import ./night { Night }
 import ./overtaking { is_in_file }
-import ./surge { Surge, ladlefuls_from, ladlefuls_in }
+import ./surge { Speed, Surge, ladlefuls_from, ladlefuls_in }
 import ./tower { Landing, fork_at }
 import ./ways { can_be_reached, coming_to_rest, rests_after, running_on, started_by }
 
@@ -126,6 +126,7 @@ pub fn Stairway.spatter_rafters(edit self, ladlefuls: Size) {
 }
 
 pub fn Stairway.tick(edit self) {
+  claim never panics
   claim @pours == old @pours and on_rafters(@rests) == on_rafters(old @rests)
   claim way_left(@surges) <= way_left(old @surges) - old @surges.size
 
@@ -168,6 +169,7 @@ pub fn Stairway.tick(edit self) {
 // and to the soup that's at rest.
 fn arrive(surge: Surge, night: Night, edit starting: List<Surge>, edit rests: List<Rest>) {
   proved require no_bowl_overflows(night, rests)
+  claim never panics
   claim no_bowl_overflows(night, rests) and on_rafters(rests) == on_rafters(old rests)
   claim rests == old rests + coming_to_rest(surge, night, old rests)
   claim starting == old starting + running_on(surge, night, old rests)
@@ -187,6 +189,9 @@ fn arrive(surge: Surge, night: Night, edit starting: List<Surge>, edit rests: Li
   (leaping, behind) = (surge.soup[..split.leaping], surge.soup[split.leaping..])
   (served, turning) = (behind[..split.served], behind[split.served..])
 
+  // Every ladleful is in just one of the three shares.
+  prove surge.soup == leaping + served + turning
+
   lay_down(edit rests, served, :bowl(landing))
   if fork_at(landing) is some(fork) {
     // A corner costs a surge half of its speed, and a leap costs it nothing.
@@ -201,6 +206,7 @@ fn arrive(surge: Surge, night: Night, edit starting: List<Surge>, edit rests: Li
 }
 
 fn split_at(surge: Surge, night: Night, room: Size) -> Split {
+  claim result.leaping + result.served + result.turning == surge.soup.size and result.served <= room
   claim result.leaping == ways.leapers(surge, night)
   claim result.served == ways.helping(surge, night, room)
 
@@ -213,17 +219,33 @@ fn split_at(surge: Surge, night: Night, room: Size) -> Split {
   Split { leaping: 0, served, turning: surge.depth() - served }
 }
 
-fn send_down(edit surges: List<Surge>, soup: [Int], staircase: Landing, speed: Size) {
+fn send_down(edit surges: List<Surge>, soup: [Int], staircase: Landing, speed: Speed) {
+  claim ladlefuls_in(surges) == ladlefuls_in(old surges) + soup.size
+  claim every pour: Int {
+    ladlefuls_from(pour, surges)
+      == ladlefuls_from(pour, old surges) + soup.count(number => number == pour)
+  }
+
   if not soup.is_empty() { surges.push(Surge { staircase, soup, speed }) }
 }
 
 fn lay_down(edit rests: List<Rest>, soup: [Int], place: Place) {
+  claim every pour: Int {
+    resting_from(pour, rests)
+      == resting_from(pour, old rests) + soup.count(number => number == pour)
+  }
+
+  claim every it: Place {
+    resting_at(it, rests) == resting_at(it, old rests) + (if it == place { soup.size } else { 0 })
+  }
+
   rests.append(soup.map(pour => Rest { pour, place }))
 }
 
 // Runs on until all the soup has come to rest.
 pub fn Stairway.settle(edit self) {
   claim terminates
+  claim never panics
   claim @is_still() and @pours == old @pours
   claim on_rafters(@rests) == on_rafters(old @rests)
 

@@ -70,6 +70,7 @@ pub spec fn Supper.stir_left(self) -> Int {
 }
 
 pub fn Supper.press(edit self) {
+  claim never panics
   spec is_wanted = old @lid == :resting and old @pot > 0 and not is_fed(old @stairway)
   claim @lid == (if is_wanted { :held(0) } else { old @lid })
   claim @pot == old @pot and identical(@stairway, old @stairway)
@@ -79,6 +80,7 @@ pub fn Supper.press(edit self) {
 
 // Lets go of the lid, which sends all the froth down the stairs.
 pub fn Supper.release(edit self) {
+  claim never panics
   claim if old @lid.is_down() {
     @lid == :resting and @stairway.pours == old @stairway.pours + [old @froth()]
   } else {
@@ -100,6 +102,7 @@ pub fn Supper.release(edit self) {
 
 // Ends a hold without pouring anything. The froth sinks back into the pot.
 pub fn Supper.simmer_down(edit self) {
+  claim never panics
   claim @lid == (if old @lid.is_down() { :resting } else { old @lid })
   claim @pot == old @pot and identical(@stairway, old @stairway)
 
@@ -110,6 +113,7 @@ pub fn Supper.simmer_down(edit self) {
 }
 
 pub fn Supper.tick(edit self) {
+  claim never panics
   claim keeps_warning(old @lid, @lid)
 
   // The lid goes its own way, unless the last bowl fills while it's down.

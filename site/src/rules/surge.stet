@@ -9,12 +9,15 @@ const deepest_that_counts = 20
 // Each tick, a surge's speed closes one part in this many of the difference from its pace.
 pub const inertia = 32
 
+// No staircase is steep enough for soup to go faster than this.
+pub type Speed = Int where 0 <= it <= 3000
+
 // `soup` has an item for each ladleful, front first, and that's the number of the pour it came
 // from. `distance` is how far down its staircase the surge has run.
 pub data Surge {
   staircase: Landing,
   soup: List<Int>,
-  speed: Size,
+  speed: Speed,
   distance: Size = 0,
   has_just_overtaken: Bool = false,
 }
@@ -24,7 +27,7 @@ pub fn Surge.depth(self) -> Size { @soup.size }
 pub fn Surge.has_arrived(self) -> Bool { @distance >= @staircase.length }
 
 // The speed that soup of this depth settles to on a staircase.
-pub fn pace(depth: Size, staircase: Landing) -> Size {
+pub fn pace(depth: Size, staircase: Landing) -> Speed {
   counted = min(depth, deepest_that_counts)
   260 + 6 * counted * counted + staircase.slope
 }
@@ -42,6 +45,9 @@ pub fn poured(pour: Int, ladlefuls: Size) -> Surge {
 }
 
 fn Surge.moved_on(self) -> Surge {
+  proved require not @has_arrived()
+  claim never panics
+
   // Soup never sticks on the stairs.
   claim result.distance > @distance
   claim result.soup == @soup and result.staircase == @staircase
@@ -73,6 +79,8 @@ pub spec fn ladlefuls_from(pour: Int, surges: [Surge]) -> Int {
 // Moves every surge on by a tick, and joins each one that catches up with the one ahead of it.
 // Surges are listed in the order that they came onto their staircases, so leaders come first.
 pub fn run(surges: [Surge]) -> List<Surge> {
+  proved require every surge in surges { not surge.has_arrived() }
+  claim never panics
   claim ladlefuls_in(result) == ladlefuls_in(surges)
   claim every pour: Int { ladlefuls_from(pour, result) == ladlefuls_from(pour, surges) }
 
@@ -85,9 +93,8 @@ pub fn run(surges: [Surge]) -> List<Surge> {
   claim leaders_go_on(surges, surges.size, result)
   claim every surge in surges { is_carried(surge, result) }
 
-  // Every surge that has any way to go gets some of the way.
-  spec are_under_way = every surge in surges { not surge.has_arrived() }
-  claim if are_under_way { way_left(result) <= way_left(surges) - surges.size }
+  // Every surge gets some of the way.
+  claim way_left(result) <= way_left(surges) - surges.size
 
   var moved = List<Surge>()
   for done, surge in surges {
@@ -95,7 +102,7 @@ pub fn run(surges: [Surge]) -> List<Surge> {
     invariant every it: Landing { soup_on(it, moved) == soup_on(it, surges[..done]) }
     invariant leaders_go_on(surges, done, moved)
     invariant every at in 0..done { is_carried(surges[at], moved) }
-    invariant if are_under_way { way_left(moved) <= way_left(surges[..done]) - done }
+    invariant way_left(moved) <= way_left(surges[..done]) - done
 
     chaser = surge.moved_on()
     ahead = moved.find_last_where(other => other.staircase == chaser.staircase)

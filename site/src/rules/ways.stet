@@ -3,7 +3,7 @@
 import ./fork { share_across }
 import ./night { Night }
 import ./stairway { Place, Rest, resting_at }
-import ./surge { Surge }
+import ./surge { Speed, Surge }
 import ./tower { Landing, fork_at }
 
 // The staircase around a landing's corner. A dead end has none.
@@ -93,7 +93,7 @@ spec fn at_rest(surge: Surge, from: Int, to: Int, place: Place) -> [Rest] {
   surge.soup[from..to].map(pour => Rest { pour, place })
 }
 
-spec fn setting_off(surge: Surge, from: Int, to: Int, onto: Landing?, speed: Size) -> [Surge] {
+spec fn setting_off(surge: Surge, from: Int, to: Int, onto: Landing?, speed: Speed) -> [Surge] {
   require 0 <= from <= to <= surge.soup.size
 
   staircase = onto else return []
