@@ -60,7 +60,7 @@ fn Surge.moved_on(self) -> Surge {
 // The slow soup is pushed along in front, so it's the first to leap at the next gap.
 fn Surge.swept_up_by(self, chaser: Surge) -> Surge {
   claim result.soup == @soup + chaser.soup
-  claim result.speed >= @speed and result.speed >= chaser.speed
+  claim result.speed == max(@speed, chaser.speed)
 
   Surge {
     ..self,
