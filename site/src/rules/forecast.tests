@@ -55,6 +55,14 @@ test "the outlook turns when the pot holds less than the bowls still want" {
   expect outlook(played(:monday, [[14], [7], [7], [4]])) == :enough_on_its_way
 }
 
+test "froth that's still being held isn't counted as on its way" {
+  var supper = played(:monday, [[7], [7]])
+  hold_for(edit supper, 4)
+  expect outlook(supper) == :more_to_pour
+  supper.release()
+  expect outlook(supper) == :enough_on_its_way
+}
+
 type PourSize = Int where 1 <= it <= 10
 
 // Each pour is followed by a pause of so many ticks.
@@ -102,4 +110,42 @@ test "no size that's shown as safe wets the library, whenever it's let go" (
 
 test "a size is unsafe even if only a moment in the middle of its time wets the library" {
   expect_honest_warnings(:wednesday, [(4, 0), (4, 0)])
+}
+
+// The prospects, found by really letting go at every tick of the hold and waiting.
+fn tried_prospects(take supper: Supper) -> List<Prospect> {
+  var endings = Map<Size, List<Stairway>>(), untouched = copy supper
+  untouched.simmer_down()
+  let_settle(edit untouched)
+  while supper.lid.is_down() {
+    var tried = copy supper
+    tried.release()
+    let_settle(edit tried)
+    endings.get_or_insert(supper.froth(), []).push(tried.stairway)
+    supper.tick()
+  }
+
+  endings.map((size, all) => Prospect {
+    size,
+    places: all[all.size / 2].places_of(untouched.stairway.pours.size),
+    wets_library: all.any(it => it.in_library() > untouched.stairway.in_library()),
+  })
+}
+
+test "a prospect warns just when it should, and shows a release in the middle of its time" {
+  // In the first, soup that's already poured is bound for the library. In the others, a few ticks
+  // decide whether a trickle is overtaken.
+  for (night, size, pause) in [
+    (Night.monday, 12, 0),
+    (:thursday, 4, 0),
+    (:thursday, 4, 65),
+    (:wednesday, 6, 5),
+  ] {
+    var supper = played(night, [])
+    hold_for(edit supper, size)
+    supper.release()
+    pass(edit supper, pause)
+    supper.press()
+    expect prospects(supper) == tried_prospects(supper)
+  }
 }
