@@ -103,7 +103,11 @@ pub fn Stairway.is_everyone_fed(self) -> Bool {
   Landing.all.all(it => @amount_at(:bowl(it)) == @night.appetite(it))
 }
 
-pub fn Stairway.in_library(self) -> Size { @rests.count(rest => rest.place is :library(_)) }
+pub fn Stairway.in_library(self) -> Size {
+  claim result == resting_at(:library(:mouse), @rests) + resting_at(:library(:hedgehog), @rests)
+
+  @rests.count(rest => rest.place is :library(_))
+}
 
 pub fn Stairway.is_still(self) -> Bool { @surges.is_empty() }
 

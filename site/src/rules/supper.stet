@@ -2,7 +2,7 @@
 import ./clearing { way_left }
 import ./lid { Lid, blows_off, keeps_warning }
 import ./night { Night }
-import ./stairway { Stairway, is_fed, keeps_the_past, on_rafters }
+import ./stairway { Stairway, is_fed, keeps_the_past, on_rafters, resting_at }
 import ./surge { ladlefuls_in }
 import ./tower { Landing }
 import ./ways
@@ -43,6 +43,8 @@ pub fn Supper.froth(self) -> Size {
 pub fn Supper.served(self, landing: Landing) -> Size { @stairway.amount_at(:bowl(landing)) }
 
 pub fn Supper.still_wants(self, landing: Landing) -> Size {
+  claim resting_at(:bowl(landing), @stairway.rests) + result == @stairway.night.appetite(landing)
+
   @night().appetite(landing) - @served(landing)
 }
 
