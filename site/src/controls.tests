@@ -59,6 +59,7 @@ test "leaving the tab in the middle of a hold pours nothing" {
   tab = open_game()
   tab.key_down("space")
   wait(time_for(4))
+  expect figures(tab) == ["32", "0 / par 4", "Dry"]
   tab.hide()
   wait(10s)
   tab.show()
@@ -121,4 +122,52 @@ test "the button is dimmed when the pot is empty, and holding it does nothing" {
   expect tab.texts(css("#hold[aria-disabled=true]")) == ["The pot is empty"]
   pour(tab, 2)
   expect figures(tab) == ["0", "3 / par 4", "Dry"]
+}
+
+test "a right click pours nothing" {
+  tab = open_game()
+  tab.right_click(css(".stage"))
+  expect figures(tab) == ["36", "0 / par 4", "Dry"]
+}
+
+test "a second finger can't let go of the lid, and a lost touch doesn't end a key's hold" {
+  tab = open_game()
+  tab.finger_down(css(".stage"), 20.0, 20.0)
+  wait(time_for(3))
+  tab.finger_down(css("#hold"), 20.0, 20.0, finger: 2)
+  tab.finger_up(finger: 2)
+  expect tab.is_visible("Let go to pour 3")
+  tab.finger_up()
+
+  tab.key_down("space")
+  wait(time_for(2))
+  tab.finger_down(css(".stage"), 20.0, 20.0)
+  tab.cancel_touch()
+  tab.key_up("space")
+  expect figures(tab) == ["31", "2 / par 4", "Dry"]
+}
+
+test "the rattle lasts a second even when enough soup is on its way, and time is being hurried" {
+  tab = open_game()
+  for size in [7, 7, 4] { pour(tab, size) }
+  expect tab.is_visible("That’s enough for everyone.")
+  tab.key_down("space")
+  wait(2300ms)
+  expect tab.is_visible("It’s rattling! Pour 12")
+  wait(1s)
+  expect tab.is_visible("It’s rattling! Pour 14")
+}
+
+test "however slowly the frames come, at least ten of them show the rattle" {
+  tab = open_game()
+  tab.key_down("space")
+  wait(2s)
+  tab.set_frame_rate(1)
+  var rattling = 0
+  for _ in 0..20 {
+    wait(1s)
+    if tab.is_visible("Let go, or the lid will blow off.") { rattling += 1 }
+  }
+
+  expect tab.is_visible("The lid blew off!") and rattling >= 10
 }

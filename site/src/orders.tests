@@ -12,6 +12,12 @@ test "the list has the lodgers who are awake, and counts what each has been serv
   wait(9s)
   expect orders(tab) == ["Cat 2/5", "Owl 1/3", "Mouse 1/3", "Toad 3/7"]
   expect tab.count(css(".orders .full")) == 0
+
+  pour(tab, 7)
+  wait(9s)
+  pour(tab, 1)
+  wait(9s)
+  expect tab.texts(css(".orders .full")) == ["Cat 5/5"]
 }
 
 test "a bowl in the picture fills from the bottom, in step with its count" {

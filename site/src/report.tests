@@ -30,6 +30,19 @@ test "a supper over par gets two stars" {
   expect tab.count(css(".earned .lit")) == 2
 }
 
+test "a lid that blows off takes a supper over par" {
+  set_time_limit(2m)
+  tab = open_game()
+  tab.key_down("space")
+  wait(6s)
+  tab.key_up("space")
+  serve(tab, [1, 7, 7, 4])
+  expect tab.texts(css(".earned li"))
+    == ["Earned: Every bowl full", "Earned: and the library dry", "Missed: in 4 pours or fewer"]
+  expect tab.texts(css(".pours td:nth-child(2)")) == ["14", "1", "7", "7", "4"]
+  expect tab.texts(css(".pours .amount"))[0] == "Rafters 14"
+}
+
 test "a wet library leaves one star, and the table has every pour" {
   set_time_limit(2m)
   tab = open_game()

@@ -1,5 +1,5 @@
-import test_tabs { BrowserTab, css }
-import ./player { choose, open_game, serve }
+import test_tabs { BrowserTab, becomes_true, css, wait }
+import ./player { choose, figures, open_game, pour, serve }
 
 with test_tabs
 
@@ -27,4 +27,28 @@ test "stars from another tab show up, and a damaged record counts as none" {
   tab.store(:local, "record", `{"best":{"tuesday":7}}`)
   tab.reload()
   expect first_two_nights(tab) == ["Monday, 0 stars", "Tuesday, 0 stars"]
+}
+
+test "the stars that were earned are saved, under the night that earned them" {
+  set_time_limit(2m)
+  tab = open_game()
+  choose(tab, :tuesday)
+  serve(tab, [1, 1, 10, 10, 8, 6])
+  expect tab.texts(css("#verdict")) == ["Supper is served!"]
+  tab.reload()
+  expect first_two_nights(tab) == ["Monday, 0 stars", "Tuesday, 2 stars"]
+}
+
+test "nothing is saved until the stairs clear, since soup that's on them can still wet the library" {
+  set_time_limit(2m)
+  tab = open_game()
+  serve(tab, [7, 7])
+  pour(tab, 4)
+  wait(2700ms)
+  pour(tab, 12)
+  expect becomes_true(10s, () => tab.is_visible("Every bowl is full"))
+  expect figures(tab) == ["6", "4 / par 4", "Dry"]
+  expect first_two_nights(tab) == ["Monday, 0 stars", "Tuesday, 0 stars"]
+  wait(6s)
+  expect first_two_nights(tab) == ["Monday, 1 star", "Tuesday, 0 stars"]
 }

@@ -1,5 +1,5 @@
 import test_tabs { role, wait }
-import ./player { figures, open_game, pour, serve, time_for }
+import ./player { figures, open_game, orders, pour, serve, time_for }
 
 with test_tabs
 
@@ -47,4 +47,14 @@ test "after a supper, Space presses buttons as usual" {
   serve(tab, [14, 14, 8])
   tab.press_in("On to Tuesday", "space")
   expect figures(tab) == ["54", "0 / par 5", "Dry"]
+}
+
+test "slow motion doesn't slow the soup once the lid is let go" {
+  tab = open_game()
+  pour(tab, 10)
+  tab.click("Slow motion")
+
+  // Ten ladlefuls take 2.1 seconds to reach the cat.
+  wait(2500ms)
+  expect orders(tab)[0] == "Cat 2/5"
 }
