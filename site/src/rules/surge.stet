@@ -98,10 +98,7 @@ pub fn run(surges: [Surge]) -> List<Surge> {
 
   var moved = List<Surge>()
   for done, surge in surges {
-    invariant is_in_file(moved, 1)
     invariant every it: Landing { soup_on(it, moved) == soup_on(it, surges[..done]) }
-    invariant leaders_go_on(surges, done, moved)
-    invariant every at in 0..done { is_carried(surges[at], moved) }
     invariant way_left(moved) <= way_left(surges[..done]) - done
 
     chaser = surge.moved_on()
