@@ -60,3 +60,12 @@ test "the gauge is for the night that's chosen" {
   expect column(tab, 16) == "Pour 16: Cat 2, Ghost 2, Dragon 12"
   expect tab.count(css(".gauge .unsafe")) == 0
 }
+
+test "starting over between holds gives the gauge its empty bowls and full pot back" {
+  tab = open_game()
+  pour(tab, 14)
+  pour(tab, 14)
+  expect column(tab, 12) == "Pour 12: not to be had"
+  tab.press("r")
+  expect column(tab, 12) == "Pour 12: Cat 2, Library 5, Moat 5. It could wet the library!"
+}
