@@ -157,7 +157,7 @@ pub fn Stairway.tick(edit self) {
     invariant every it in starting { it.distance == 0 }
     invariant is_in_file(running + moved[at..], 0)
     invariant way_left(running) + way_left(starting) <= way_left(moved[..at])
-    invariant running == moved[..at].filter(it => not it.has_arrived())
+    invariant running == moved[..at].filter(it => not ways.is_at_landing(it))
 
     if next.has_arrived() {
       arrive(next, @night, edit starting, edit @rests)

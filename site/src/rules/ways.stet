@@ -104,11 +104,13 @@ spec fn setting_off(surge: Surge, from: Int, to: Int, onto: Landing?, speed: Spe
   }
 }
 
+pub spec fn is_at_landing(surge: Surge) -> Bool { surge.distance >= surge.staircase.length }
+
 // All that's at rest once each of these surges that has reached its landing has been shared out.
 pub spec fn rests_after(surges: [Surge], night: Night, rests: [Rest]) -> [Rest] {
   last = surges.last() else return rests
   before = rests_after(surges[..surges.size - 1], night, rests)
-  if last.has_arrived() { before + coming_to_rest(last, night, before) } else { before }
+  if is_at_landing(last) { before + coming_to_rest(last, night, before) } else { before }
 }
 
 // The surges that then start down lower staircases.
@@ -116,11 +118,11 @@ pub spec fn started_by(surges: [Surge], night: Night, rests: [Rest]) -> [Surge] 
   last = surges.last() else return []
   earlier = surges[..surges.size - 1]
   started = started_by(earlier, night, rests)
-  if not last.has_arrived() { return started }
+  if not is_at_landing(last) { return started }
   started + running_on(last, night, rests_after(earlier, night, rests))
 }
 
 // All that's then on the stairs.
 pub spec fn surges_after(surges: [Surge], night: Night, rests: [Rest]) -> [Surge] {
-  surges.filter(it => not it.has_arrived()) + started_by(surges, night, rests)
+  surges.filter(it => not is_at_landing(it)) + started_by(surges, night, rests)
 }
