@@ -36,40 +36,67 @@ Where the brief was silent, this is what was decided.
 
 ## The rules, and how they're checked
 
-These are **proved,** for every night and every way of playing.
+These are **proved,** for every night and every way of playing. The proofs are about the game in
+rules/. They stop where the page begins, and they take the nights' and the tower's numbers as given.
 
 - **No soup appears or vanishes.** It's counted in whole ladlefuls, and each one that the night
-  began with is in the pot, on the stairs or at rest. That holds for each pour by itself too. The
-  totals at the end add up to the pot that the night began with. No bowl is filled past its brim.
-- **A surge divides by its speed, its depth and the landing's shape.** The shares add up to the
-  surge. Nothing leaps unless it's deeper than the lip and faster than the gap needs, and well above
-  that speed, all that's above the lip does. A faster or deeper surge never leaps less, and nor does
-  one at a narrower gap or a lower lip. That the stairs use this rule with the right landing, and send
-  each share the right way, is only tested.
+  began with is in the pot, on the stairs or at rest. That holds for each pour by itself too. No
+  bowl is filled past its brim, and a ladleful that has come to rest stays where it is.
+- **A surge divides by its speed, its depth and the landing's shape.** Nothing leaps unless it's
+  deeper than the lip and faster than the gap needs. From there the share grows evenly with the
+  speed, until all that's above the lip leaps. A faster or deeper surge never leaps less, and nor
+  does one at a narrower gap or a lower lip. Looking up a landing's shape for the night is only
+  tested.
+- **Each share goes the right way,** in the tick when its surge reaches the landing. The front leaps
+  onto the staircase beyond the gap, or at the mouse's and the hedgehog's landings into the library.
+  The lodger takes as much as the lip and the bowl allow, and the rest turns the corner at half
+  speed. At a dead end the bowl takes all that it can, and only there does any soup drain to the
+  moat.
+- **Surges that meet are joined, and no others are.** None passes through another, and the slow soup
+  stays in front. The joined surge has all the soup of both, and is at least as fast as either. A
+  deeper surge never settles to a slower pace. That an overtaken trickle then ends up farther on is
+  only tested.
 - **The lid always rattles before it blows off.** A tick can take the lid off only after at least a
-  second of unbroken rattling on the game's clock, and pressing or letting go never takes it off.
-  That the page shows the rattle, even if it stalls, is only tested.
-- **An overtaken surge keeps all its soup,** and goes on at least as fast as either of the two was
-  going. When surges meet, and that they then go farther, is only tested.
-- **Stars are earned and kept.** The first needs every bowl full, the second needs a dry library,
-  and a worse result never replaces a better one. The third star, and saving, are only tested.
+  second of unbroken rattling on the game's clock, and nothing but a tick can take it off. Soup
+  reaches the rafters only then, and it's just the froth that was under the lid. That the page shows
+  the rattle for a real second, even if it stalls, is only tested.
+- **Holding builds froth, and letting go pours it.** A resting lid can be held whenever there's soup
+  in the pot and a bowl to fill. The froth never shrinks during a hold, and no pour is empty or more
+  than the lid can hold. How fast it builds is only tested.
+- **The stairs always clear,** and every forecast comes to an end. No press, release, tick or
+  forecast can panic. How soon the stairs clear is only tested, against a limit of 15 seconds.
+- **A supper is over** just when the lid is resting, the stairs are clear, and every bowl is full or
+  the pot is empty. Its account has each ladleful under the place where it ended, both in the totals
+  and for each pour, and the totals add up to the pot that the night began with.
+- **Each star is given just when it's earned,** and a lid that blows off counts against par. Noting
+  a result keeps the night's best, and changes no other night's. That the page notes the right
+  result at the end of a supper, and that the browser keeps it, are only tested.
 
 These are **only tested.**
 
+- The whole game agrees with a slow, plain model of it, on generated suppers. That covers the pace
+  of the soup, the lid's timing, and the way down the tower that's drawn for each ladleful.
 - Every night can be won with a pour to spare. On Thursday and Sunday, no single pour reaches the
   dragon.
-- Surges never pass through each other, and all soup comes to rest.
 - The forecast on the tower is what happens, and during a hold no size that the gauge shows as safe
   wets the library. A column's dots are for letting go in the middle of its time, so with other soup
   on the stairs they can be off for an early or a late release.
-- Everything that the page shows. Page tests play it by key, pointer and touch, read back its
-  figures and lists, and sample the canvas's pixels. Nobody has listened to the sound.
+- What the page shows. Page tests play it by key, pointer and touch, read back its figures and
+  lists, and sample the canvas's pixels.
+
+**Nothing checks** the digits that are drawn on the canvas, that M really silences the game, that
+starting over clears the splashes, or that a hold ends when the window loses the focus but stays in
+view. Nobody has listened to the sound.
+
+Saved stars are **checked at run time** to be from 0 to 3, and a record with any others is read as
+empty.
 
 ## The code
 
 | In site/src | |
 |-|-|
 | rules/ | The game, with no vars or views. Start at supper.stet. The claims are all here. |
+| rules/ways.stet, overtaking.stet and clearing.stet | What the claims say about landings, meetings and the stairs clearing. They never run, and are kept apart from the code that they check. |
 | art/ | The drawing. layout.stet says where things stand, and scene.stet puts them together. |
 | game.stet | The supper in play, and its clock. |
 | app.stet and the rest | The page around the canvas. |
