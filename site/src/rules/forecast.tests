@@ -55,6 +55,21 @@ test "the outlook turns when the pot holds less than the bowls still want" {
   expect outlook(played(:monday, [[14], [7], [7], [4]])) == :enough_on_its_way
 }
 
+test "it isn't too late while another pour can sweep up soup that's going to waste" {
+  var supper = played(:tuesday, [[12], [9], [12], [2], [2], [6]])
+  for size in [3, 2] {
+    hold_for(edit supper, size)
+    supper.release()
+  }
+
+  before_the_chase = outlook(supper)
+  hold_for(edit supper, 4)
+  supper.release()
+  let_settle(edit supper)
+  expect supper.is_everyone_fed()
+  expect before_the_chase == :more_to_pour
+}
+
 test "froth that's still being held isn't counted as on its way" {
   var supper = played(:monday, [[7], [7]])
   hold_for(edit supper, 4)
