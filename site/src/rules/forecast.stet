@@ -1,5 +1,5 @@
 // Looks ahead by playing a copy of the supper, so that a forecast follows the game's own rules.
-import ./stairway { Place, Stairway }
+import ./stairway { Place, Rest, Stairway, is_fed, keeps_the_past, resting_at }
 import ./supper { Supper }
 import ./surge { ladlefuls_in }
 import ./tower { Landing }
@@ -30,10 +30,43 @@ pub fn outlook(supper: Supper) -> Outlook {
   claim terminates
   claim never panics
 
+  claim (result == :enough_on_its_way) == is_fed(settled(supper.stairway))
+
+  // A player who can still pour is never told to give up while there's any way to fill every bowl.
+  claim if result == :too_little_left { supper.pot == 0 or is_short(supper) }
+  claim if result == :more_to_pour { supper.pot > 0 and not is_short(supper) }
+
   future = settled(supper.stairway)
   wanted = Landing.all.sum(it => supper.night().appetite(it) - future.amount_at(:bowl(it)))
   if wanted == 0 { return :enough_on_its_way }
   if wanted > supper.pot { :too_little_left } else { :more_to_pour }
+}
+
+// Whether the bowls want more than all the soup that's still in the pot or on the stairs.
+spec fn is_short(supper: Supper) -> Bool {
+  supper.pot + ladlefuls_in(supper.stairway.surges) + in_bowls(supper.stairway.rests)
+    < Landing.all.sum(it => supper.stairway.night.appetite(it))
+}
+
+spec fn in_bowls(rests: [Rest]) -> Int { Landing.all.sum(it => resting_at(:bowl(it), rests)) }
+
+// Then no way of playing on can fill them. `later` can be any supper that this one leads to.
+pub proof fn shortage_is_final(now: Supper, later: Supper) {
+  require is_short(now) and keeps_the_past(now.stairway, later.stairway)
+  claim not is_fed(later.stairway)
+
+  since = later.stairway.rests[now.stairway.rests.size..]
+  prove later.stairway.rests == now.stairway.rests + since
+  prove in_bowls(later.stairway.rests) == in_bowls(now.stairway.rests) + in_bowls(since)
+  bowls_hold_no_more_than_landed(since)
+  prove since.size <= now.pot + ladlefuls_in(now.stairway.surges)
+  prove in_bowls(later.stairway.rests) < Landing.all.sum(it => later.stairway.night.appetite(it))
+}
+
+proof fn bowls_hold_no_more_than_landed(rests: [Rest]) {
+  claim in_bowls(rests) <= rests.size
+
+  if not rests.is_empty() { bowls_hold_no_more_than_landed(rests[..rests.size - 1]) }
 }
 
 // What a pour of one size would do. `places` says where each of its ladlefuls would end up. It can
