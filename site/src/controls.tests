@@ -94,6 +94,10 @@ test "the advice says when enough is on its way, and when too little is left" {
   tab.click("Start over")
   pour(tab, 14)
   pour(tab, 14)
+
+  // Soup isn't counted as wasted until it has landed.
+  expect tab.is_visible("Hold this button, the tower or the space bar.")
+  wait(3s)
   expect tab.is_visible("There isn’t enough left to fill every bowl.")
 }
 

@@ -25,7 +25,7 @@ pub fn still_to_land(supper: Supper) -> List<Place> {
 
 pub type Outlook = more_to_pour | enough_on_its_way | too_little_left
 
-// How things stand once the soup that's already poured has landed.
+// Whether the bowls will be filled by the soup that's already poured, or can be by pouring more.
 pub fn outlook(supper: Supper) -> Outlook {
   claim terminates
   claim never panics
@@ -36,10 +36,13 @@ pub fn outlook(supper: Supper) -> Outlook {
   claim if result == :too_little_left { supper.pot == 0 or is_short(supper) }
   claim if result == :more_to_pour { supper.pot > 0 and not is_short(supper) }
 
-  future = settled(supper.stairway)
-  wanted = Landing.all.sum(it => supper.night().appetite(it) - future.amount_at(:bowl(it)))
-  if wanted == 0 { return :enough_on_its_way }
-  if wanted > supper.pot { :too_little_left } else { :more_to_pour }
+  if settled(supper.stairway).is_everyone_fed() { return :enough_on_its_way }
+  if supper.pot == 0 { return :too_little_left }
+
+  // Another pour could sweep up what's on the stairs, so none of that is wasted until it lands.
+  in_play = supper.night().pot - supper.stairway.rests.size
+  wanted = Landing.all.sum(it => supper.still_wants(it))
+  if wanted > in_play { :too_little_left } else { :more_to_pour }
 }
 
 // Whether the bowls want more than all the soup that's still in the pot or on the stairs.

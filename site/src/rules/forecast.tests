@@ -70,6 +70,18 @@ test "it isn't too late while another pour can sweep up soup that's going to was
   expect before_the_chase == :more_to_pour
 }
 
+test "with the pot empty, the outlook needn't wait for the last soup to land" {
+  var supper = played(:monday, [[10], [10], [6], [6]])
+  hold_for(edit supper, 4)
+  supper.release()
+  expect (supper.pot, outlook(supper)) == (0, :enough_on_its_way)
+
+  supper = played(:monday, [[7], [7], [14]])
+  hold_for(edit supper, 8)
+  supper.release()
+  expect (supper.pot, outlook(supper)) == (0, :too_little_left)
+}
+
 test "froth that's still being held isn't counted as on its way" {
   var supper = played(:monday, [[7], [7]])
   hold_for(edit supper, 4)
