@@ -31,6 +31,17 @@ test "a library that's already wet doesn't make every size look dangerous" {
   expect wet_sizes(played(:monday, [[12]])) == [11, 12, 13]
 }
 
+test "a size that would fall into the library is unsafe, even if it takes other soup's place there" {
+  // The six is bound for the library. Thirteen would sweep it clear, and then fall in itself.
+  var supper = played(:friday, [[7], [7], [7]])
+  hold_for(edit supper, 6)
+  supper.release()
+  supper.press()
+  thirteen = prospects(supper)[12]
+  expect supper.is_library_dry() and thirteen.places.any(it => it is :library(_))
+  expect thirteen.wets_library
+}
+
 test "a prospect allows for overtaking a trickle that's still on the stairs" {
   var supper = Supper(:thursday)
   hold_for(edit supper, 4)
