@@ -74,7 +74,13 @@ proof fn bowls_hold_no_more_than_landed(rests: [Rest]) {
 
 // What a pour of one size would do. `places` says where each of its ladlefuls would end up. It can
 // also wet the library with other soup, by sweeping that up or by filling a bowl ahead of it.
-pub data Prospect { size: Size, places: List<Place>, wets_library: Bool }
+pub type Prospect {
+  pub readonly size: Size,
+  pub readonly places: List<Place>,
+  pub readonly wets_library: Bool,
+}
+  // A column of the gauge that has a dot for the library is never shown as safe.
+  claim @wets_library or every place in @places { place is not :library(_) }
 
 // A prospect for each size that's still to be had in this hold. If the lid isn't being held,
 // they're for a hold that starts once the stairs are clear.

@@ -128,13 +128,22 @@ test "what's forecast at the moment of letting go is what happens" (
   expect supper.stairway.rests == forecast.rests
 }
 
-fn expect_honest_warnings(night: Night, pours: [(PourSize, u8)]) {
-  var supper = after(night, pours)
-  wet_anyway = outcome(supper).in_library()
+fn from_pour_in_library(stairway: Stairway, pour: Int) -> Int {
+  stairway.rests.count(rest => rest.pour == pour and rest.place is :library(_))
+}
+
+// A safe size puts none of its own soup in the library, and leaves that no wetter than it would be.
+fn expect_honest_warnings(take supper: Supper) {
+  (wet_anyway, pour) = (outcome(supper).in_library(), supper.stairway.pours.size)
   supper.press()
   warned = wet_sizes(supper)
   while supper.lid.is_down() {
-    expect warned.has(supper.froth()) or outcome(supper).in_library() <= wet_anyway
+    if not warned.has(supper.froth()) {
+      ending = outcome(supper)
+      expect from_pour_in_library(ending, pour) == 0
+      expect ending.in_library() <= wet_anyway
+    }
+
     supper.tick()
   }
 }
@@ -143,11 +152,29 @@ test "no size that's shown as safe wets the library, whenever it's let go" (
   night: Night,
   pours: [(PourSize, u8); 2],
 ) {
-  expect_honest_warnings(night, pours)
+  expect_honest_warnings(after(night, pours))
+}
+
+// Generated suppers seldom get here, since it takes full bowls or the largest pours.
+test "that's so too whenever soup is already on its way to the library" {
+  set_time_limit(2m)
+  var tried = Set<Night>()
+  for night in Night.all {
+    for size in 1..=night.lid_limit {
+      var supper = played(night, [[5], [5], [5]])
+      hold_for(edit supper, size)
+      supper.release()
+      if outcome(supper).in_library() == supper.stairway.in_library() { continue }
+      tried.add(night)
+      expect_honest_warnings(supper)
+    }
+  }
+
+  expect tried.has(:friday) and tried.has(:saturday)
 }
 
 test "a size is unsafe even if only a moment in the middle of its time wets the library" {
-  expect_honest_warnings(:wednesday, [(4, 0), (4, 0)])
+  expect_honest_warnings(after(:wednesday, [(4, 0), (4, 0)]))
 }
 
 // The prospects, found by really letting go at every tick of the hold and waiting.
@@ -163,10 +190,12 @@ fn tried_prospects(take supper: Supper) -> List<Prospect> {
     supper.tick()
   }
 
+  pour = untouched.stairway.pours.size
   endings.map((size, all) => Prospect {
     size,
-    places: all[all.size / 2].places_of(untouched.stairway.pours.size),
-    wets_library: all.any(it => it.in_library() > untouched.stairway.in_library()),
+    places: all[all.size / 2].places_of(pour),
+    wets_library: all.any(it => it.in_library() > untouched.stairway.in_library())
+      or all.any(it => from_pour_in_library(it, pour) > 0),
   })
 }
 
