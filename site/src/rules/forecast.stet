@@ -109,7 +109,9 @@ pub fn prospects(supper: Supper) -> List<Prospect> {
     found.push(Prospect {
       size,
       places: outcomes[outcomes.size / 2].places_of(pour),
-      wets_library: outcomes.any(it => it.in_library() > wet_anyway),
+      wets_library: outcomes.any(it => {
+        it.in_library() > wet_anyway or it.places_of(pour).any(place => place is :library(_))
+      }),
     })
   }
 
