@@ -76,6 +76,15 @@ test "a touch that turns into a scroll pours nothing" {
   expect figures(tab) == ["36", "0 / par 4", "Dry"]
 }
 
+test "a finger that slips on the tower still pours, on a screen that has nothing to scroll" {
+  tab = open_game()
+  tab.finger_down(css(".stage"), 200.0, 200.0)
+  wait(time_for(4))
+  tab.finger_move(css(".stage"), 200.0, 175.0)
+  tab.finger_up()
+  expect figures(tab) == ["32", "1 / par 4", "Dry"]
+}
+
 test "soup in the library is counted" {
   tab = open_game()
   pour(tab, 12)
