@@ -85,6 +85,27 @@ test "a finger that slips on the tower still pours, on a screen that has nothing
   expect figures(tab) == ["32", "1 / par 4", "Dry"]
 }
 
+test "on any screen, a finger that slides up or sideways either scrolls the page or keeps its hold" {
+  set_time_limit(2m)
+  tab = open_game()
+  for (width, height) in [(390, 664), (820, 1180), (844, 390), (1180, 820)] {
+    tab.resize(width, height)
+    for part in [".stage", "#hold"] {
+      for (x, y) in [(60.0, 5.0), (100.0, 45.0)] {
+        tab.reload()
+        top = tab.bounding_box(css("h1")).y
+        tab.finger_down(css(part), 60.0, 45.0)
+        tab.finger_move(css(part), x, y)
+        is_held = tab.count(css(".lid-held")) == 1
+        tab.finger_up()
+        has_scrolled = tab.bounding_box(css("h1")).y < top
+        expect (width, part, y, is_held) == (width, part, y, not has_scrolled)
+        tab.scroll_by(css(".stage"), 0.0, -1000.0)
+      }
+    }
+  }
+}
+
 test "soup in the library is counted" {
   tab = open_game()
   pour(tab, 12)
