@@ -81,7 +81,7 @@ h1 {
   position: relative;
   background: #0f0d29;
   cursor: pointer;
-  touch-action: pan-y pinch-zoom;
+  touch-action: pinch-zoom;
 }
 
 .stage canvas {
@@ -105,6 +105,9 @@ h1 {
   h1 { font-size: 1.25rem; }
   .stage { height: clamp(17rem, 100svh - 24.5rem, 106vw); margin-top: 0.5rem; }
   .desk { gap: 0.6rem; margin-top: 0.4rem; overflow: visible; }
+
+  /* Only here does the page scroll, so only here may a sliding finger lose its hold to that. */
+  .stage { touch-action: pan-y pinch-zoom; }
 }
 
 /* A phone on its side has little height to spare. */
