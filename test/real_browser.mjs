@@ -1,0 +1,68 @@
+#!/usr/bin/env node
+// Checks of the built page that need an event which a page test can't send, or something which it
+// can't observe. Every other test of the page belongs in a .tests file.
+import assert from "node:assert/strict"
+import { after, test } from "node:test"
+import { closeChromium, openGame } from "./chromium.mjs"
+
+after(closeChromium)
+
+const limits = { timeout: 120_000 }
+
+// What the big button says, what's in the pot, and the pours so far.
+async function state(tab) {
+  return (await tab.texts("#hold, .figures dd")).slice(0, 3)
+}
+
+test("a hold pours nothing if the window loses the focus but stays in view", limits, async t => {
+  const tab = await openGame(t)
+  await tab.hold(4)
+  assert.deepEqual(await state(tab), ["Let go to pour 4", "32", "0 / par 4"])
+  await tab.run(() => window.dispatchEvent(new Event("blur")))
+  await tab.frames(40)
+  await tab.key("keyUp", " ")
+  assert.deepEqual(await state(tab), ["Hold the lid", "36", "0 / par 4"])
+})
+
+function recordWriting() {
+  const fillText = CanvasRenderingContext2D.prototype.fillText
+  window.written = []
+  CanvasRenderingContext2D.prototype.fillText = function (text, ...rest) {
+    written.push(text)
+    fillText.call(this, text, ...rest)
+  }
+}
+
+function writingInNextFrame(tab) {
+  return tab.run(async () => {
+    written.length = 0
+    await runFrames(1)
+    return written
+  })
+}
+
+// The pot's number comes first, then each bowl's, and then each place's count.
+async function numbersDrawn(tab) {
+  return (await writingInNextFrame(tab)).filter(text => /\d/.test(text)).join(" ")
+}
+
+test("the tower's numbers are right during a hold, after it and at the end", limits, async t => {
+  const tab = await openGame(t, recordWriting)
+  await tab.pour(7)
+  await tab.frames(80)
+  assert.equal(await numbersDrawn(tab), "29 2/5 1/3 1/3 3/7")
+  await tab.hold(14)
+  assert.equal(await numbersDrawn(tab), "15 2/5 1/3 1/3 3/7 +2 +10 +2")
+  await tab.key("keyUp", " ")
+  for (const size of [14, 1]) await tab.pour(size)
+  await tab.frames(80)
+  assert.equal(await numbersDrawn(tab), "0 5/5 3/3 1/3 3/7 5 3 1 3 20 4")
+})
+
+test("starting over clears the splashes", limits, async t => {
+  const tab = await openGame(t, recordWriting)
+  await tab.hold(18)
+  assert.ok((await writingInNextFrame(tab)).includes("Kaboom!"))
+  await tab.key("keyDown", "r")
+  assert.ok(!(await writingInNextFrame(tab)).includes("Kaboom!"))
+})
