@@ -9,6 +9,7 @@ import { extname, join } from "node:path"
 
 const contentTypes = { ".html": "text/html", ".js": "text/javascript", ".css": "text/css" }
 const keyCodes = { " ": "Space", m: "KeyM", r: "KeyR" }
+const buttonBits = { left: 1, right: 2, middle: 4 }
 
 const server = createServer((request, response) => {
   const path = new URL(request.url, "http://127.0.0.1").pathname
@@ -67,6 +68,7 @@ export async function openGame(test, prepare = () => {}) {
   const { targetId } = await call("Target.createTarget", { url: "about:blank", browserContextId })
   const { sessionId } = await call("Target.attachToTarget", { targetId, flatten: true })
 
+  let buttons = 0
   const tab = {
     send: (method, params) => call(method, params, sessionId),
     async run(code, ...values) {
@@ -85,6 +87,14 @@ export async function openGame(test, prepare = () => {}) {
     resize: (width, height, deviceScaleFactor = 1) =>
       tab.send("Emulation.setDeviceMetricsOverride", { width, height, deviceScaleFactor, mobile: false }),
     key: (type, key) => tab.send("Input.dispatchKeyEvent", { type, key, code: keyCodes[key] }),
+
+    // Presses one of the mouse's buttons over an element, or lets it go if it's down.
+    async toggleButton(selector, button) {
+      const { x, y } = await tab.run(it => document.querySelector(it).getBoundingClientRect().toJSON(), selector)
+      buttons ^= buttonBits[button]
+      const type = buttons & buttonBits[button] ? "mousePressed" : "mouseReleased"
+      await tab.send("Input.dispatchMouseEvent", { type, x: x + 20, y: y + 20, button, buttons })
+    },
 
     // The first frame of a hold only starts the game's clock.
     async hold(ladlefuls) {

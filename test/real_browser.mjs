@@ -24,6 +24,16 @@ test("a hold pours nothing if the window loses the focus but stays in view", lim
   assert.deepEqual(await state(tab), ["Hold the lid", "36", "0 / par 4"])
 })
 
+test("letting go of the mouse's main button pours, though another is down", limits, async t => {
+  const tab = await openGame(t)
+  await tab.toggleButton(".stage", "left")
+  await tab.frames(8)
+  await tab.toggleButton(".stage", "right")
+  await tab.toggleButton(".stage", "left")
+  await tab.frames(30)
+  assert.deepEqual(await state(tab), ["Hold the lid", "32", "1 / par 4"])
+})
+
 function recordWriting() {
   const fillText = CanvasRenderingContext2D.prototype.fillText
   window.written = []
