@@ -87,6 +87,10 @@ export async function openGame(test, prepare = () => {}) {
     resize: (width, height, deviceScaleFactor = 1) =>
       tab.send("Emulation.setDeviceMetricsOverride", { width, height, deviceScaleFactor, mobile: false }),
     key: (type, key) => tab.send("Input.dispatchKeyEvent", { type, key, code: keyCodes[key] }),
+    async press(key) {
+      await tab.key("keyDown", key)
+      await tab.key("keyUp", key)
+    },
 
     // Presses one of the mouse's buttons over an element, or lets it go if it's down.
     async toggleButton(selector, button) {

@@ -34,6 +34,33 @@ test("letting go of the mouse's main button pours, though another is down", limi
   assert.deepEqual(await state(tab), ["Hold the lid", "32", "1 / par 4"])
 })
 
+// Every list of up to `most` of these choices.
+function sequences(choices, most) {
+  if (most === 0) return [[]]
+  return [[], ...choices.flatMap(first => sequences(choices, most - 1).map(rest => [first, ...rest]))]
+}
+
+test("whatever the other buttons do, a hold lasts just as long as the main one is down", limits, async t => {
+  const tab = await openGame(t)
+  for (const part of [".stage", "#hold"]) {
+    for (const others of sequences(["right", "middle"], 3)) {
+      const steps = `${part}: ${others}`
+      for (const button of ["left", ...others]) {
+        await tab.toggleButton(part, button)
+        assert.deepEqual(await state(tab), ["Let go to pour 1", "35", "0 / par 4"], steps)
+      }
+
+      // Going through the others again leaves them all up.
+      for (const button of ["left", ...others]) {
+        await tab.toggleButton(part, button)
+        assert.deepEqual(await state(tab), ["Hold the lid", "35", "1 / par 4"], steps)
+      }
+
+      await tab.press("r")
+    }
+  }
+})
+
 function recordWriting() {
   const fillText = CanvasRenderingContext2D.prototype.fillText
   window.written = []
@@ -73,6 +100,6 @@ test("starting over clears the splashes", limits, async t => {
   const tab = await openGame(t, recordWriting)
   await tab.hold(18)
   assert.ok((await writingInNextFrame(tab)).includes("Kaboom!"))
-  await tab.key("keyDown", "r")
+  await tab.press("r")
   assert.ok(!(await writingInNextFrame(tab)).includes("Kaboom!"))
 })
