@@ -1,4 +1,5 @@
 // The ways to hold the lid, and the figures that go with them.
+import browser
 import ./game
 import ./rules/forecast { Outlook }
 import ./rules/supper { Supper }
@@ -8,7 +9,7 @@ import ./rules/supper { Supper }
 pub view HoldArea(children: view(), ...div) {
   <div
     on.pointerdown={if event.button == 0 { game.press(:pointer(event.id)) }}
-    on.pointermove={}
+    on.pointermove={if lifts_main_button(event) { game.release(:pointer(event.id)) }}
     on.pointerup={game.release(:pointer(event.id))}
     on.pointercancel={game.lose(:pointer(event.id))}
     on.contextmenu.prevent={}
@@ -16,6 +17,13 @@ pub view HoldArea(children: view(), ...div) {
   >
     children()
   </div>
+}
+
+// While another of a mouse's buttons is down, the main one's release comes as a move.
+fn lifts_main_button(event: PointerEvent) -> Bool {
+  if event.button != 0 { return false }
+  mouse = browser.event_of(event.handle)?.as<MouseEvent>() else panic("a move has a mouse event")
+  mouse.buttons & 1 == 0
 }
 
 pub fn key_down(event: KeyEvent) {
