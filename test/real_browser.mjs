@@ -103,3 +103,22 @@ test("starting over clears the splashes", limits, async t => {
   await tab.press("r")
   assert.ok(!(await writingInNextFrame(tab)).includes("Kaboom!"))
 })
+
+// This is what a page sees when the GPU restarts, as it may after sleep or when memory is short.
+function loseCanvases(tab) {
+  return tab.run(() => {
+    for (const canvas of document.querySelectorAll("canvas")) {
+      canvas.dispatchEvent(new Event("contextlost"))
+      canvas.getContext("2d").reset()
+      canvas.dispatchEvent(new Event("contextrestored"))
+    }
+  })
+}
+
+test("the tower comes back after the browser loses its canvases", limits, async t => {
+  const tab = await openGame(t)
+  await loseCanvases(tab)
+  await tab.frames(2)
+  const opacity = await tab.run(() => backdrop.getContext("2d").getImageData(300, 300, 1, 1).data[3])
+  assert.equal(opacity, 255)
+})
