@@ -23,7 +23,7 @@ const server = createServer((request, response) => {
 const profile = mkdtempSync(join(tmpdir(), "cauldron-"))
 const chromium = spawn(
   process.env.CHROME ?? process.env.CHROME_PATH ?? "chromium",
-  ["--headless", "--no-sandbox", "--remote-debugging-pipe", `--user-data-dir=${profile}`],
+  ["--headless", "--no-sandbox", "--disable-gpu", "--remote-debugging-pipe", `--user-data-dir=${profile}`],
   { stdio: ["ignore", "ignore", "ignore", "pipe", "pipe"] },
 )
 

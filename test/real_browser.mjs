@@ -122,3 +122,35 @@ test("the tower comes back after the browser loses its canvases", limits, async 
   const opacity = await tab.run(() => backdrop.getContext("2d").getImageData(300, 300, 1, 1).data[3])
   assert.equal(opacity, 255)
 })
+
+// A tiny copy of each canvas, which is enough to tell one that's been wiped or stretched.
+function thumbnails(tab) {
+  return tab.run(() => [...document.querySelectorAll("canvas")].map(canvas => {
+    const pen = new OffscreenCanvas(16, 16).getContext("2d")
+    pen.drawImage(canvas, 0, 0, 16, 16)
+    return pen.getImageData(0, 0, 16, 16).data.join()
+  }))
+}
+
+test("whatever wipes the canvases, and in whatever order, the same picture returns", limits, async t => {
+  const tab = await openGame(t)
+  await tab.send("Emulation.setEmulatedMedia", {
+    features: [{ name: "prefers-reduced-motion", value: "reduce" }],
+  })
+
+  const andBack = (...size) => async () => {
+    await tab.resize(...size)
+    await tab.frames(1)
+    await tab.resize(1000, 700)
+  }
+
+  const upsets = { loss: () => loseCanvases(tab), resize: andBack(390, 664), zoom: andBack(1000, 700, 2) }
+  await tab.frames(1)
+  const picture = await thumbnails(tab)
+  for (const names of sequences(Object.keys(upsets), 2)) {
+    for (const name of names) await upsets[name]()
+    await tab.frames(2)
+    const isSame = (await thumbnails(tab)).map((it, i) => it === picture[i])
+    assert.deepEqual(isSame, [true, true], `after ${names}`)
+  }
+})
