@@ -11,6 +11,9 @@ import ./rules/night { Night }
 // Sharper than this costs a phone more than it shows.
 const highest_pixel_ratio = 2.0
 
+// The night that the backdrop shows. The browser wipes a canvas if the GPU restarts.
+var painted: Night? = none
+
 live coming = forecast.still_to_land(game.supper)
 
 pub view Stage() {
@@ -22,11 +25,11 @@ pub view Stage() {
 
 fn paint_backdrop(canvas: HTMLCanvasElement) {
   pen = canvas.get_context("2d") else return
-  var painted: Night? = none
+  canvas.on_contextrestored(_ => @painted = none)
   loop {
     night = game.supper.night()
-    if match_screen(canvas) or painted != night { scene.draw_backdrop(pen, night) }
-    painted = night
+    if match_screen(canvas) or @painted != night { scene.draw_backdrop(pen, night) }
+    @painted = night
     _ = await Window.next_frame()
   }
 }
