@@ -3,6 +3,7 @@
 // can't observe. Every other test of the page belongs in a .tests file.
 import assert from "node:assert/strict"
 import { after, test } from "node:test"
+import { setTimeout as sleep } from "node:timers/promises"
 import { closeChromium, openGame } from "./chromium.mjs"
 
 after(closeChromium)
@@ -153,4 +154,55 @@ test("whatever wipes the canvases, and in whatever order, the same picture retur
     const isSame = (await thumbnails(tab)).map((it, i) => it === picture[i])
     assert.deepEqual(isSame, [true, true], `after ${names}`)
   }
+})
+
+// Puts a meter on everything that's connected to the speakers.
+function listen() {
+  const connect = AudioNode.prototype.connect
+  window.meters = []
+  AudioNode.prototype.connect = function (target) {
+    if (target instanceof AudioDestinationNode) {
+      meters.push(connect.call(this, new AnalyserNode(this.context, { fftSize: 512 })))
+    }
+
+    return connect.call(this, target)
+  }
+
+  // Whether anything is heard in this much real time. It returns as soon as something is.
+  window.isHeardWithin = async ms => {
+    const samples = new Float32Array(512), end = performance.now() + ms
+    while (performance.now() < end) {
+      for (const meter of meters.filter(it => it.context.state === "running")) {
+        meter.getFloatTimeDomainData(samples)
+        if (samples.some(sample => sample !== 0)) return true
+      }
+
+      await new Promise(resolve => setTimeout(resolve, 10))
+    }
+
+    return false
+  }
+}
+
+const isHeardWithin = (tab, ms) => tab.run(ms => isHeardWithin(ms), ms)
+
+// Sends ten ladlefuls into the moat, which splash one after another for a second. Sound keeps real
+// time, so a busy machine may miss them and have to try again.
+async function startSplashing(tab) {
+  for (let tries = 0; tries < 5; tries++) {
+    await tab.press("r")
+    await tab.pour(14)
+    await tab.frames(23)
+    if (await isHeardWithin(tab, 2000)) return
+  }
+
+  assert.fail("the game makes no sound")
+}
+
+test("M silences the splashes that were about to be heard", limits, async t => {
+  const tab = await openGame(t, listen)
+  await startSplashing(tab)
+  await tab.press("m")
+  await sleep(300)
+  assert.ok(!await isHeardWithin(tab, 1000))
 })
