@@ -206,3 +206,32 @@ test("M silences the splashes that were about to be heard", limits, async t => {
   await sleep(300)
   assert.ok(!await isHeardWithin(tab, 1000))
 })
+
+test("however the sound is switched off, nothing is heard until it's back on", limits, async t => {
+  const tab = await openGame(t, listen)
+  const switches = {
+    key: () => tab.press("m"),
+    button: () => tab.run(() => document.querySelector("[aria-label=Sound]").click()),
+    "another tab": () => tab.run(() => {
+      const newValue = JSON.stringify({ has_sound: false })
+      localStorage.setItem("settings", newValue)
+      dispatchEvent(new StorageEvent("storage", { key: "settings", newValue, storageArea: localStorage }))
+    }),
+  }
+
+  for (const [name, switchOff] of Object.entries(switches)) {
+    await startSplashing(tab)
+    await switchOff()
+    await sleep(300)
+    assert.ok(!await isHeardWithin(tab, 300), `just after ${name}`)
+
+    // Between them these wet the library, sweep up a trickle and blow the lid off.
+    await tab.press("r")
+    for (const size of [12, 1, 8, 18]) await tab.pour(size)
+    await tab.frames(40)
+    assert.ok(!await isHeardWithin(tab, 1000), `playing on after ${name}`)
+    await tab.press("m")
+  }
+
+  await startSplashing(tab)
+})
