@@ -2,6 +2,7 @@
 // so a pour can be timed by ear.
 import browser
 import ./rules/news { News }
+import ./saved
 
 // A tone slides from one pitch to another, in hertz, as it fades. Times are in seconds.
 data Tone { voice: Voice, from: F64, to: F64, length: F64, volume: F64, delay: F64 = 0.0 }
@@ -27,6 +28,14 @@ action wake(context: AudioContext) {
   overlap if running
 
   _ = await context.resume() catch BrowserError(_) { return }
+}
+
+// Tones are queued up to a second or so ahead, and switching the sound off has to drop those too.
+task fall_silent {
+  run while not saved.settings.has_sound
+
+  context = @audio.take() else return
+  _ = await context.close() catch BrowserError(_) { return }
 }
 
 fn tones(news: News) -> List<Tone> {
