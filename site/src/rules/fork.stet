@@ -38,7 +38,7 @@ pub spec fn share_across(depth: Int, speed: Int, shape: Shape) -> Int {
 // stairs around the corner.
 pub fn divide(depth: Size, speed: Size, shape: Shape, room: Size) -> Split {
   claim result.leaping + result.served + result.turning == depth
-  claim result.leaping == leaping(depth, speed, shape)
+  claim result.leaping == share_across(depth, speed, shape)
   claim result.served == min(min(depth, shape.lip), room)
 
   across = leaping(depth, speed, shape)

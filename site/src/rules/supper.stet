@@ -125,6 +125,9 @@ pub fn Supper.tick(edit self) {
     @lid == (old @lid).next(@stairway.night.lid_limit)
   }
 
+  // The froth that the player sees and pours never shrinks during a hold, and skips no size.
+  claim if @lid.is_down() { 0 <= @froth() - old @froth() <= 1 }
+
   claim if old @is_stirring() { @stir_left() < old @stir_left() } else { self == old self }
 
   // Waiting costs no soup and no pour, except in the tick when the lid comes off. Then it costs the
