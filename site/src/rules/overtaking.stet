@@ -61,6 +61,22 @@ pub spec fn is_carried(surge: Surge, after: [Surge]) -> Bool {
   }
 }
 
+// Whether this is a surge from `before`, a tick later, with its own soup and its own speed.
+pub spec fn runs_alone(later: Surge, before: [Surge]) -> Bool {
+  any surge in before {
+    gets_to(surge, later) and later.soup == surge.soup and later.speed == next_speed(surge)
+  }
+}
+
+// Whether one of the surges from `before` brought this speed at least this far down its staircase.
+pub spec fn has_inherited_speed(later: Surge, before: [Surge]) -> Bool {
+  any surge in before {
+    surge.staircase == later.staircase
+      and reach(surge) >= later.distance
+      and next_speed(surge) == later.speed
+  }
+}
+
 // Adding a chaser's soup to the last surge on its staircase puts it behind all that's there.
 pub proof fn joining_keeps_order(before: [Surge], after: [Surge], at: Int, chaser: Surge) {
   require 0 <= at < before.size and after.size == before.size

@@ -1,6 +1,9 @@
 // How surges run down a staircase, and what happens when one catches up with another.
 import ./clearing { way_left }
-import ./overtaking { is_carried, is_in_file, leaders_go_on, next_speed, reach, soup_on }
+import ./overtaking {
+  has_inherited_speed, is_carried, is_in_file, leaders_go_on, next_speed, reach, runs_alone,
+  soup_on,
+}
 import ./tower { Landing, top }
 
 // Soup doesn't run any faster for being deeper than this.
@@ -93,6 +96,11 @@ pub fn run(surges: [Surge]) -> List<Surge> {
   claim leaders_go_on(surges, surges.size, result)
   claim every surge in surges { is_carried(surge, result) }
 
+  // No surge gains speed from nowhere, and only one that's just been joined has changed its soup.
+  claim every later in result { has_inherited_speed(later, surges) }
+  claim every later in result { later.has_just_overtaken or runs_alone(later, surges) }
+  claim result.count(later => later.has_just_overtaken) <= surges.size - result.size
+
   // Every surge gets some of the way.
   claim way_left(result) <= way_left(surges) - surges.size
 
@@ -100,6 +108,8 @@ pub fn run(surges: [Surge]) -> List<Surge> {
   for done, surge in surges {
     invariant every it: Landing { soup_on(it, moved) == soup_on(it, surges[..done]) }
     invariant way_left(moved) <= way_left(surges[..done]) - done
+    invariant leaders_go_on(surges, done, moved)
+    invariant moved.count(it => it.has_just_overtaken) <= done - moved.size
 
     chaser = surge.moved_on()
     ahead = moved.find_last_where(other => other.staircase == chaser.staircase)
