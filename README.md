@@ -8,8 +8,8 @@ bowl, keep the library dry, and then see where every ladleful went.
 It's a web page, drawn on a 2D canvas and written in Stet. Stet's pages are experimental, and this
 one has only been tried in Chromium.
 
-    stet run --watch    # serves it at http://127.0.0.1:8080
-    stet test           # needs Node 22.15 or later, and Chromium
+    stet run --watch       # serves it at http://127.0.0.1:8080
+    stet test --scripts    # needs Node 22.15 or later, and Chromium
     stet prove
 
 ## Playing
@@ -17,8 +17,9 @@ one has only been tried in Chromium.
 - **Hold** the big button, the tower or the space bar, and let go to pour. During play, Space always
   holds the lid, so use Enter for the other buttons.
 - **The gauge** has a column for each size of pour, with a dot for each ladleful in the color of the
-  place where it would end. Red columns could wet the library. Between holds it assumes that you'll
-  wait for the stairs to clear, and once you press it allows for the soup that's on them.
+  place where it would end. A red column could send some of its own soup into the library, or leave
+  that wetter than it would be anyway. Between holds the gauge assumes that you'll wait for the
+  stairs to clear, and once you press it allows for the soup that's on them.
 - **There are seven nights,** each with its own appetites, lid and landings. A night earns a star if
   every bowl is filled, a second if the library is dry too, and a third if it took no more pours
   than par. The browser remembers your best.
@@ -33,6 +34,22 @@ Where the brief was silent, this is what was decided.
 - Four landings are dead ends, where the bowl takes all that it can and the rest drains to the moat.
 - A lid that blows off loses its froth on the rafters, and that counts as a pour.
 - A hold that's interrupted, as by leaving the tab or scrolling, pours nothing.
+
+## Open questions
+
+- **Should leaving early keep a win?** Stars are saved when the stairs clear, since soup that's on
+  them can still wet the library. A player who reads "That's enough for everyone" and picks the next
+  night at once gets none. The game could instead play out the soup that's poured, and save that.
+- **Should the gauge show when timing matters?** A column's dots are for letting go in the middle of
+  its time, so with other soup on the stairs they can be off for an early or a late release. Its red
+  warning covers every moment, and the counts on the tower are exact. Such columns could be marked.
+- **Should the gauge warn of soup that's already bound for the library?** Only the tower does. A
+  size that leaves that soup alone looks just as safe as one that would sweep it clear.
+- **Should a finger on the tower ever scroll?** On an upright screen it does, so one that slips
+  loses its hold. Otherwise the page could be scrolled only from outside the tower.
+- **Should one bad entry cost every night's stars?** A saved record that can't be read counts as
+  empty, and the next result replaces it, though the browser keeps a copy. The game never writes
+  such a record itself. It could instead keep the nights that it can read.
 
 ## The rules, and how they're checked
 
@@ -53,9 +70,9 @@ rules/. They stop where the page begins, and they take the nights' and the tower
   speed. At a dead end the bowl takes all that it can, and only there does any soup drain to the
   moat.
 - **Surges that meet are joined, and no others are.** None passes through another, and the slow soup
-  stays in front. The joined surge has all the soup of both, and is at least as fast as either. A
-  deeper surge never settles to a slower pace. That an overtaken trickle then ends up farther on is
-  only tested.
+  stays in front. Joining two gives all the soup of both, at the faster one's speed, and a surge
+  that meets no other keeps its own soup and speed. A deeper surge never settles to a slower pace.
+  That this can carry a trickle farther is only tested.
 - **The lid always rattles before it blows off.** A tick can take the lid off only after at least a
   second of unbroken rattling on the game's clock, and nothing but a tick can take it off. Soup
   reaches the rafters only then, and it's just the froth that was under the lid. That the page shows
@@ -63,6 +80,10 @@ rules/. They stop where the page begins, and they take the nights' and the tower
 - **Holding builds froth, and letting go pours it.** A resting lid can be held whenever there's soup
   in the pot and a bowl to fill. The froth never shrinks during a hold, and no pour is empty or more
   than the lid can hold. How fast it builds is only tested.
+- **The game never gives up too soon.** While there's soup in the pot, it says that there isn't
+  enough left only if no way of playing could fill every bowl. It may not say so as soon as that's
+  true, since it counts all the soup on the stairs as still of use.
+- **A column with a dot for the library is always red.** The rest of the gauge is only tested.
 - **The stairs always clear,** and every forecast comes to an end. No press, release, tick or
   forecast can panic. How soon the stairs clear is only tested, against a limit of 15 seconds.
 - **A supper is over** just when the lid is resting, the stairs are clear, and every bowl is full or
@@ -78,15 +99,15 @@ These are **only tested.**
   of the soup, the lid's timing, and the way down the tower that's drawn for each ladleful.
 - Every night can be won with a pour to spare. On Thursday and Sunday, no single pour reaches the
   dragon.
-- The forecast on the tower is what happens, and during a hold no size that the gauge shows as safe
-  wets the library. A column's dots are for letting go in the middle of its time, so with other soup
-  on the stairs they can be off for an early or a late release.
+- The forecast on the tower is what happens. During a hold, no size that the gauge shows as safe
+  adds to the library's soup or puts any of its own there, whenever it's let go.
 - What the page shows. Page tests play it by key, pointer and touch, read back its figures and
   lists, and sample the canvas's pixels.
+- What a page test can't reach, which test/real_browser.mjs checks in Chromium: the writing on the
+  canvas, silence when the sound is off, several mouse buttons at once, a window that loses the
+  focus, and canvases that the browser wipes. For the last two it sends the browser's events itself.
 
-**Nothing checks** the digits that are drawn on the canvas, that M really silences the game, that
-starting over clears the splashes, or that a hold ends when the window loses the focus but stays in
-view. Nobody has listened to the sound.
+**Nothing checks** how the game sounds, and nobody has listened to it.
 
 Saved stars are **checked at run time** to be from 0 to 3, and a record with any others is read as
 empty.
