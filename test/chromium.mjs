@@ -20,10 +20,11 @@ const server = createServer((request, response) => {
 }).listen(0, "127.0.0.1")
 
 // Chromium's sandbox can't start in every container, and this only ever opens our own page.
+const flags = ["--headless", "--no-sandbox", "--disable-gpu", "--remote-debugging-pipe"]
 const profile = mkdtempSync(join(tmpdir(), "cauldron-"))
 const chromium = spawn(
   process.env.CHROME ?? process.env.CHROME_PATH ?? "chromium",
-  ["--headless", "--no-sandbox", "--disable-gpu", "--remote-debugging-pipe", `--user-data-dir=${profile}`],
+  [...flags, `--user-data-dir=${profile}`],
   { stdio: ["ignore", "ignore", "ignore", "pipe", "pipe"] },
 )
 
@@ -85,7 +86,9 @@ export async function openGame(test, prepare = () => {}) {
     texts: selector =>
       tab.run(it => [...document.querySelectorAll(it)].map(found => found.textContent), selector),
     resize: (width, height, deviceScaleFactor = 1) =>
-      tab.send("Emulation.setDeviceMetricsOverride", { width, height, deviceScaleFactor, mobile: false }),
+      tab.send("Emulation.setDeviceMetricsOverride", {
+        width, height, deviceScaleFactor, mobile: false,
+      }),
     key: (type, key) => tab.send("Input.dispatchKeyEvent", { type, key, code: keyCodes[key] }),
     async press(key) {
       await tab.key("keyDown", key)
@@ -94,7 +97,8 @@ export async function openGame(test, prepare = () => {}) {
 
     // Presses one of the mouse's buttons over an element, or lets it go if it's down.
     async toggleButton(selector, button) {
-      const { x, y } = await tab.run(it => document.querySelector(it).getBoundingClientRect().toJSON(), selector)
+      const measure = it => document.querySelector(it).getBoundingClientRect().toJSON()
+      const { x, y } = await tab.run(measure, selector)
       buttons ^= buttonBits[button]
       const type = buttons & buttonBits[button] ? "mousePressed" : "mouseReleased"
       await tab.send("Input.dispatchMouseEvent", { type, x: x + 20, y: y + 20, button, buttons })

@@ -38,10 +38,11 @@ test("letting go of the mouse's main button pours, though another is down", limi
 // Every list of up to `most` of these choices.
 function sequences(choices, most) {
   if (most === 0) return [[]]
-  return [[], ...choices.flatMap(first => sequences(choices, most - 1).map(rest => [first, ...rest]))]
+  const shorter = sequences(choices, most - 1)
+  return [[], ...choices.flatMap(first => shorter.map(rest => [first, ...rest]))]
 }
 
-test("whatever the other buttons do, a hold lasts just as long as the main one is down", limits, async t => {
+test("whatever the other buttons do, a hold ends just when the main one is up", limits, async t => {
   const tab = await openGame(t)
   for (const part of [".stage", "#hold"]) {
     for (const others of sequences(["right", "middle"], 3)) {
@@ -120,8 +121,8 @@ test("the tower comes back after the browser loses its canvases", limits, async 
   const tab = await openGame(t)
   await loseCanvases(tab)
   await tab.frames(2)
-  const opacity = await tab.run(() => backdrop.getContext("2d").getImageData(300, 300, 1, 1).data[3])
-  assert.equal(opacity, 255)
+  const pixel = await tab.run(() => backdrop.getContext("2d").getImageData(300, 300, 1, 1).data)
+  assert.equal(pixel[3], 255)
 })
 
 // A tiny copy of each canvas, which is enough to tell one that's been wiped or stretched.
@@ -133,7 +134,7 @@ function thumbnails(tab) {
   }))
 }
 
-test("whatever wipes the canvases, and in whatever order, the same picture returns", limits, async t => {
+test("whatever wipes the canvases, in any order, the same picture returns", limits, async t => {
   const tab = await openGame(t)
   await tab.send("Emulation.setEmulatedMedia", {
     features: [{ name: "prefers-reduced-motion", value: "reduce" }],
@@ -145,7 +146,12 @@ test("whatever wipes the canvases, and in whatever order, the same picture retur
     await tab.resize(1000, 700)
   }
 
-  const upsets = { loss: () => loseCanvases(tab), resize: andBack(390, 664), zoom: andBack(1000, 700, 2) }
+  const upsets = {
+    loss: () => loseCanvases(tab),
+    resize: andBack(390, 664),
+    zoom: andBack(1000, 700, 2),
+  }
+
   await tab.frames(1)
   const picture = await thumbnails(tab)
   for (const names of sequences(Object.keys(upsets), 2)) {
@@ -215,7 +221,8 @@ test("however the sound is switched off, nothing is heard until it's back on", l
     "another tab": () => tab.run(() => {
       const newValue = JSON.stringify({ has_sound: false })
       localStorage.setItem("settings", newValue)
-      dispatchEvent(new StorageEvent("storage", { key: "settings", newValue, storageArea: localStorage }))
+      const change = { key: "settings", newValue, storageArea: localStorage }
+      dispatchEvent(new StorageEvent("storage", change))
     }),
   }
 
