@@ -1,9 +1,7 @@
-import test_tabs { BrowserTab, becomes_true, css, wait }
-import ./player { choose, figures, open_game, pour, serve }
+import test_tabs { becomes_true, css, wait }
+import ./player { choose, figures, first_two_nights, open_game, pour, serve }
 
 with test_tabs
-
-fn first_two_nights(tab: BrowserTab) -> List<Text> { tab.texts(css(".week .sr-only"))[..2] }
 
 test "the best result is kept, and the next visit opens on the next night" {
   set_time_limit(2m)
