@@ -1,5 +1,9 @@
-import test_tabs { BrowserTab, wait }
-import ./player { choose, figures, first_two_nights, open_game, pour, serve, time_for }
+import random
+import test_tabs { BrowserTab, css, open_tab, wait }
+import ./rules/night { Night }
+import ./player {
+  choose, figures, first_two_nights, open_game, pour, serve, time_for, week_of_stars,
+}
 
 with test_tabs
 
@@ -79,4 +83,73 @@ test "reloading before the stairs clear earns nothing" {
   expect tab.is_visible("That’s enough for everyone.")
   tab.reload()
   expect first_two_nights(tab) == ["Monday, 0 stars", "Tuesday, 0 stars"]
+}
+
+type Way = click_a_night | arrow_key | r_key | start_over_button
+
+fn leave(tab: BrowserTab, way: Way) {
+  match way {
+    :click_a_night => choose(tab, :sunday)
+    :arrow_key => tab.press_in(css("[role=tab][aria-selected=true]"), "left")
+    :r_key => tab.press("r")
+    :start_over_button => tab.click("Start over")
+  }
+}
+
+// Poured with no pauses, these earn three stars, two, one and none.
+const plays: List<(Night, List<Int>)> = [
+  (:monday, [7, 7, 4]),
+  (:thursday, [10, 4, 10, 4, 4, 1]),
+  (:monday, [12, 7, 7, 4]),
+  (:thursday, [10]),
+]
+
+// Two players make the same moves at the same time. Then one leaves, and the other waits.
+test "whenever and however a supper is left, every night has the stars that waiting would give" {
+  set_time_limit(5m)
+  (leaver, stayer) = (open_tab("/"), open_tab("/", browser: "stayer"))
+  both = [leaver, stayer]
+  var rng = random.new(1), results = Set<Text>()
+  for round in 0..8 {
+    (night, sizes) = plays[round % plays.size]
+    for tab in both {
+      tab.set_frame_rate(10)
+      tab.store(:local, "record", `{"best":{"sunday":1}}`)
+      tab.reload()
+      choose(tab, night)
+    }
+
+    for size in sizes {
+      for tab in both { tab.key_down("space") }
+      wait(time_for(size))
+      for tab in both { tab.key_up("space") }
+    }
+
+    wait(100ms * rng.below(20))
+
+    // Each play is left once with the lid at rest, and once during a hold.
+    is_holding = round >= plays.size
+    if is_holding {
+      for tab in both { tab.key_down("space") }
+      wait(100ms * rng.below(20))
+    }
+
+    expect figures(leaver) == figures(stayer)
+    leave(leaver, Way.all[(round + round / plays.size) % Way.all.size])
+    at_once = week_of_stars(leaver)
+    if is_holding {
+      // Opening the help calls off a hold.
+      stayer.press("?")
+      for tab in both { tab.key_up("space") }
+    }
+
+    // The leaver has nothing to watch, and frames are what make this slow.
+    leaver.set_frame_rate(1)
+    wait(8s)
+    expect (round, at_once) == (round, week_of_stars(stayer))
+    expect (round, week_of_stars(leaver)) == (round, at_once)
+    results.add(stayer.texts(css(".week .stars b"))[Int(night)])
+  }
+
+  expect results == Set.of(["", "★", "★★", "★★★"])
 }

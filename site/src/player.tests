@@ -23,7 +23,9 @@ pub fn figures(tab: BrowserTab) -> List<Text> { tab.texts(css(".figures dd")) }
 
 pub fn orders(tab: BrowserTab) -> List<Text> { tab.texts(css(".orders li")) }
 
-pub fn first_two_nights(tab: BrowserTab) -> List<Text> { tab.texts(css(".week .sr-only"))[..2] }
+pub fn week_of_stars(tab: BrowserTab) -> List<Text> { tab.texts(css(".week .sr-only")) }
+
+pub fn first_two_nights(tab: BrowserTab) -> List<Text> { week_of_stars(tab)[..2] }
 
 // The color that a canvas has at a point, which is given in the picture's own units.
 pub fn color_in_picture(tab: BrowserTab, point: Point, canvas: Str = "#action") -> TestColor {
