@@ -25,6 +25,10 @@ one has only been tried in Chromium.
   than par. The browser remembers your best.
 - **A supper ends** when every bowl is full or the pot is empty, and the stairs have cleared. Pick
   any pour in the account to follow it down the tower.
+- **Leaving a supper,** by picking another night or starting over, earns at once just the stars that
+  waiting for the stairs to clear would have. Soup that's on them counts where it would land, in the
+  library too. A hold is called off, so it pours nothing and doesn't count against par. Reloading or
+  closing the page before the stairs clear earns nothing.
 - R starts over, S halves the speed while you hold the lid, M switches the sound, and ? shows help.
 
 Where the brief was silent, this is what was decided.
@@ -37,9 +41,6 @@ Where the brief was silent, this is what was decided.
 
 ## Open questions
 
-- **Should leaving early keep a win?** Stars are saved when the stairs clear, since soup that's on
-  them can still wet the library. A player who reads "That's enough for everyone" and picks the next
-  night at once gets none. The game could instead play out the soup that's poured, and save that.
 - **Should the gauge show when timing matters?** A column's dots are for letting go in the middle of
   its time, so with other soup on the stairs they can be off for an early or a late release. Its red
   warning covers every moment, and the counts on the tower are exact. Such columns could be marked.
@@ -91,12 +92,15 @@ rules/. They stop where the page begins, and they take the nights' and the tower
   and for each pour, and the totals add up to the pot that the night began with.
 - **Each star is given just when it's earned,** and a lid that blows off counts against par. Noting
   a result keeps the night's best, and changes no other night's. That the page notes the right
-  result at the end of a supper, and that the browser keeps it, are only tested.
+  result when a supper ends or is left, and that the browser keeps it, are only tested.
+- **Leaving never earns more or fewer stars than waiting would,** once any hold is called off. It
+  never adds a pour to the count against par, or takes one away.
 
 These are **only tested.**
 
 - The whole game agrees with a slow, plain model of it, on generated suppers. That covers the pace
   of the soup, the lid's timing, and the way down the tower that's drawn for each ladleful.
+- Leaving earns a star just when there's enough on its way for everyone.
 - Every night can be won with a pour to spare. On Thursday and Sunday, no single pour reaches the
   dragon.
 - The forecast on the tower is what happens. During a hold, no size that the gauge shows as safe

@@ -48,7 +48,10 @@ fn change(make_change: fn(edit Supper)) {
   if @supper.is_over() and not before.is_over() { saved.note(@supper.night(), @supper.stars()) }
 }
 
+// The supper that's being left keeps whatever it was about to earn.
 pub fn begin(night: Night) {
+  stars = forecast.stars_on_leaving(@supper)
+  if stars > 0 { saved.note(@supper.night(), stars) }
   @supper = Supper(night)
   effects.clear()
 }

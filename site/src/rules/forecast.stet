@@ -1,6 +1,6 @@
 // Looks ahead by playing a copy of the supper, so that a forecast follows the game's own rules.
 import ./stairway { Place, Rest, Stairway, is_fed, keeps_the_past, resting_at }
-import ./supper { Supper }
+import ./supper { Stars, Supper }
 import ./surge { ladlefuls_in }
 import ./tower { Landing }
 
@@ -21,6 +21,53 @@ pub fn still_to_land(supper: Supper) -> List<Place> {
   claim result.size == supper.froth() + ladlefuls_in(supper.stairway.surges)
 
   outcome(supper).rests[supper.stairway.rests.size..].map(rest => rest.place)
+}
+
+// What a supper earns if the player leaves it now. A hold is called off, and the rest plays out.
+pub fn stars_on_leaving(supper: Supper) -> Stars {
+  claim terminates
+  claim never panics
+  claim result == after_waiting(called_off(supper)).stars()
+
+  // Leaving never costs a pour, or takes one back.
+  claim if result >= 2 {
+    (result == 3) == (supper.stairway.pours.size <= supper.night().par)
+  }
+
+  var future = called_off(supper)
+  wait_out(edit future)
+  future.stars()
+}
+
+// Leaving earns the same during a hold as without it, the same a tick later as now, and in the end
+// just the supper's own stars. So it never earns more or fewer than waiting would.
+pub proof fn leaving_is_like_waiting(supper: Supper) {
+  claim stars_on_leaving(supper) == stars_on_leaving(called_off(supper))
+  claim if not supper.lid.is_down() { stars_on_leaving(supper) == stars_on_leaving(ticked(supper)) }
+  claim if not supper.is_stirring() { stars_on_leaving(supper) == supper.stars() }
+}
+
+// The supper once nothing more would change by itself.
+spec fn after_waiting(supper: Supper) -> Supper {
+  decreases supper.stir_left()
+
+  if supper.is_stirring() and ticked(supper) returns _ {
+    after_waiting(ticked(supper))
+  } else {
+    supper
+  }
+}
+
+fn called_off(take supper: Supper) -> Supper {
+  claim not result.lid.is_down() and identical(result.stairway, old supper.stairway)
+
+  supper.simmer_down()
+  supper
+}
+
+fn ticked(take supper: Supper) -> Supper {
+  supper.tick()
+  supper
 }
 
 pub type Outlook = more_to_pour | enough_on_its_way | too_little_left
@@ -90,12 +137,7 @@ pub fn prospects(supper: Supper) -> List<Prospect> {
 
   var future = copy supper, found = List<Prospect>()
   if not future.lid.is_down() {
-    while future.is_stirring() {
-      decreases future.stir_left()
-
-      future.tick()
-    }
-
+    wait_out(edit future)
     future.press()
   }
 
@@ -140,6 +182,19 @@ fn hold_through(edit supper: Supper, size: Size) -> List<Stairway> {
   }
 
   outcomes
+}
+
+fn wait_out(edit supper: Supper) {
+  while supper.is_stirring() {
+    invariant after_waiting(supper) == after_waiting(old supper)
+    invariant if not old supper.lid.is_down() {
+      not supper.lid.is_down() and supper.stairway.pours == old supper.stairway.pours
+    }
+
+    decreases supper.stir_left()
+
+    supper.tick()
+  }
 }
 
 fn settled(take stairway: Stairway) -> Stairway {

@@ -2,6 +2,7 @@
 // clock for the lid, and follows each ladleful by itself. It shares only the tables of sizes and
 // shapes with the game, and mustn't call any of its rules.
 import random
+import ./forecast
 import ./night { Night }
 import ./stairway { Place }
 import ./supper { Supper }
@@ -154,6 +155,13 @@ fn Model.stars(self) -> Int {
   if @pours <= @night.par { 3 } else { 2 }
 }
 
+// A hold is called off, and the soup that's on the stairs counts where it lands.
+fn Model.stars_on_leaving(self) -> Int {
+  var left = Model { ..self, held: none }
+  while left.stairs.any(waves => not waves.is_empty()) { left.tick() }
+  left.stars()
+}
+
 // One hold of the lid, and the pause after it. The longest holds blow the lid off.
 type Hold = Int where 0 <= it <= 200
 data Turn { hold: Hold, is_interrupted: Bool, pause: u8 }
@@ -174,6 +182,7 @@ fn expect_agreement(night: Night, turns: [Turn]) -> Supper {
     supper.press()
     model.press()
     pass_in_step(edit supper, edit model, turn.hold)
+    expect_same_on_leaving(supper, model)
     if turn.is_interrupted {
       supper.simmer_down()
       model.held = none
@@ -182,11 +191,20 @@ fn expect_agreement(night: Night, turns: [Turn]) -> Supper {
     supper.release()
     model.release()
     pass_in_step(edit supper, edit model, turn.pause)
+    expect_same_on_leaving(supper, model)
   }
 
   pass_in_step(edit supper, edit model, 750)
   expect_same_ending(supper, model)
   supper
+}
+
+fn expect_same_on_leaving(supper: Supper, model: Model) {
+  stars = forecast.stars_on_leaving(supper)
+  expect stars == model.stars_on_leaving()
+
+  // A player who's told that there's enough for everyone can always leave with a star.
+  expect (stars > 0) == (forecast.outlook(supper) == :enough_on_its_way)
 }
 
 fn expect_same_ending(supper: Supper, model: Model) {
