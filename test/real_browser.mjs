@@ -242,3 +242,11 @@ test("however the sound is switched off, nothing is heard until it's back on", l
 
   await startSplashing(tab)
 })
+
+test("starting over silences the old supper's splashes", limits, async t => {
+  const tab = await openGame(t, listen)
+  await startSplashing(tab)
+  await tab.press("r")
+  await sleep(300)
+  assert.ok(!await isHeardWithin(tab, 1000))
+})
