@@ -194,10 +194,10 @@ const isHeardWithin = (tab, ms) => tab.run(ms => isHeardWithin(ms), ms)
 
 // Sends ten ladlefuls into the moat, which splash one after another for a second. Sound keeps real
 // time, so a busy machine may miss them and have to try again.
-async function startSplashing(tab) {
+async function startSplashing(tab, sizes = [14]) {
   for (let tries = 0; tries < 5; tries++) {
     await tab.press("r")
-    await tab.pour(14)
+    for (const size of sizes) await tab.pour(size)
     await tab.frames(23)
     if (await isHeardWithin(tab, 2000)) return
   }
@@ -249,4 +249,28 @@ test("starting over silences the old supper's splashes", limits, async t => {
   await tab.press("r")
   await sleep(300)
   assert.ok(!await isHeardWithin(tab, 1000))
+})
+
+test("however a supper is left, only the new one is heard", limits, async t => {
+  const tab = await openGame(t, listen)
+  const click = selector => tab.run(it => document.querySelector(it).click(), selector)
+
+  // The last two buttons are in the report, so those suppers have to empty the pot.
+  const ways = [
+    ["[aria-label='Start over']", [14]],
+    ["[role=tab]:last-child", [14]],
+    [".onward button:first-child", [8, 14, 14]],
+    [".onward button:last-child", [8, 14, 14]],
+  ]
+
+  for (const [button, sizes] of ways) {
+    await startSplashing(tab, sizes)
+    while ((await tab.texts(button)).length === 0) await tab.frames(1)
+    await click(button)
+    await sleep(300)
+    assert.ok(!await isHeardWithin(tab, 1000), button)
+    await click("[role=tab]:first-child")
+  }
+
+  await startSplashing(tab)
 })
