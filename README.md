@@ -27,8 +27,9 @@ one has only been tried in Chromium.
   any pour in the account to follow it down the tower.
 - **Leaving a supper,** by picking another night or starting over, earns at once just the stars that
   waiting for the stairs to clear would have. Soup that's on them counts where it would land, in the
-  library too. A hold is called off, so it pours nothing and doesn't count against par. Reloading or
-  closing the page before the stairs clear earns nothing.
+  library too. A hold is called off, so it pours nothing and doesn't count against par. The new
+  supper starts with no splash or sound from the old one. Reloading or closing the page before the
+  stairs clear earns nothing.
 - R starts over, S halves the speed while you hold the lid, M switches the sound, and ? shows help.
 
 Where the brief was silent, this is what was decided.
@@ -108,8 +109,9 @@ These are **only tested.**
 - What the page shows. Page tests play it by key, pointer and touch, read back its figures and
   lists, and sample the canvas's pixels.
 - What a page test can't reach, which test/real_browser.mjs checks in Chromium: the writing on the
-  canvas, silence when the sound is off, several mouse buttons at once, a window that loses the
-  focus, and canvases that the browser wipes. For the last two it sends the browser's events itself.
+  canvas, silence when the sound is off or a supper is left, several mouse buttons at once, a window
+  that loses the focus, and canvases that the browser wipes. For the last two it sends the browser's
+  events itself.
 
 **Nothing checks** how the game sounds, and nobody has listened to it.
 

@@ -54,6 +54,7 @@ pub fn begin(night: Night) {
   if stars > 0 { saved.note(@supper.night(), stars) }
   @supper = Supper(night)
   effects.clear()
+  sound.clear()
 }
 
 pub fn press(grip: Grip) {

@@ -11,6 +11,9 @@ type Voice = pure | soft | harsh
 // A browser allows sound only after a click or a key press, so this is made for the first tone.
 var audio: AudioContext? = none
 
+// Tones are queued up to a second or so ahead. They all play through this, so they can be dropped.
+var outlet: GainNode? = none
+
 pub fn play(news: News) {
   if @audio is none and window.supports("AudioContext") { @audio = AudioContext() }
   context = @audio else return
@@ -21,7 +24,21 @@ pub fn play(news: News) {
     wake(context)
   }
 
-  for tone in tones(news) { sound_tone(context, tone) }
+  output = @outlet else open_outlet(context)
+  for tone in tones(news) { sound_tone(context, tone, output) }
+}
+
+fn open_outlet(context: AudioContext) -> GainNode {
+  output = GainNode(context)
+  output.connect(context.destination)
+  @outlet = output
+  output
+}
+
+// Drops the tones that are playing or queued. This keeps the context, since a phone might not let
+// a new one sound until a finger had lifted.
+pub fn clear() {
+  if @outlet.take() is some(output) { output.disconnect() }
 }
 
 action wake(context: AudioContext) {
@@ -30,10 +47,10 @@ action wake(context: AudioContext) {
   _ = await context.resume() catch BrowserError(_) { return }
 }
 
-// Tones are queued up to a second or so ahead, and switching the sound off has to drop those too.
 task fall_silent {
   run while not saved.settings.has_sound
 
+  clear()
   context = @audio.take() else return
   _ = await context.close() catch BrowserError(_) { return }
 }
@@ -74,7 +91,7 @@ fn chime(from: F64, delay: F64) -> Tone {
   Tone { voice: :soft, from, to: from, length: 0.6, volume: 0.12, delay }
 }
 
-fn sound_tone(context: AudioContext, tone: Tone) {
+fn sound_tone(context: AudioContext, tone: Tone, output: GainNode) {
   start = context.current_time + tone.delay
   end = start + tone.length
   source = match tone.voice {
@@ -89,7 +106,7 @@ fn sound_tone(context: AudioContext, tone: Tone) {
   volume.gain.set_value_at_time(tone.volume, start)
   volume.gain.exponential_ramp_to_value_at_time(0.001, end)
   source.connect(volume)
-  volume.connect(context.destination)
+  volume.connect(output)
   source.start(start)
   source.stop(end)
 }
