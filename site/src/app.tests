@@ -1,4 +1,6 @@
-import test_tabs { css, open_tab, role }
+import test_tabs { BrowserTab, css, open_tab, role }
+import ./rules/night { Night }
+import ./player { choose }
 
 with test_tabs
 
@@ -17,6 +19,39 @@ test "the tower, the gauge and the button are all in view on a phone and on a la
       box = tab.bounding_box(css(part))
       expect (width, part, box.y >= 0.0 and box.y + box.height <= F64(height))
         == (width, part, true)
+    }
+  }
+}
+
+fn is_in_view(tab: BrowserTab, part: Str, width: Int, height: Int) -> Bool {
+  box = tab.bounding_box(css(part))
+  0.0 <= box.x <= F64(width) - box.width and 0.0 <= box.y <= F64(height) - box.height
+}
+
+fn out_of_view(tab: BrowserTab, width: Int, height: Int) -> List<Text> {
+  parts: List<Text> = [".stage", ".gauge", "#hold"]
+  parts.filter(part => not is_in_view(tab, part, width, height))
+}
+
+// The picture is 1000 by 1060, and is drawn as large as will fit.
+fn tower_height(tab: BrowserTab) -> F64 {
+  box = tab.bounding_box(css("#action"))
+  min(box.height, box.width * 1.06)
+}
+
+test "a small phone shows the tower, the gauge and the button, and can scroll to the story" {
+  set_time_limit(2m)
+  tab = open_tab("/")
+  for (width, height) in [(375, 553), (360, 640)] {
+    tab.resize(width, height)
+    for night in Night.all {
+      choose(tab, night)
+      expect (height, night, out_of_view(tab, width, height)) == (height, night, [])
+      expect tower_height(tab) >= 272.0
+      tab.scroll_by(css(".stage"), 0.0, 1000.0)
+      expect tab.texts(css(".story h2")) == [night.title]
+      expect is_in_view(tab, ".story", width, height)
+      tab.scroll_by(css("#hold"), 0.0, -1000.0)
     }
   }
 }
