@@ -56,6 +56,34 @@ test "a small phone shows the tower, the gauge and the button, and can scroll to
   }
 }
 
+// The sizes include those on each side of where the layout changes.
+test "every upright screen from 360 by 553 has them all in view on every night, at full size" {
+  set_time_limit(5m)
+  tab = open_tab("/")
+  for night in Night.all {
+    choose(tab, night)
+    for width in [360, 375, 430, 552, 820] {
+      for height in [553, 600, 640, 663, 664, 740, 932, 1180] {
+        if width > height { continue }
+        tab.resize(width, height)
+        expect (night, width, height, out_of_view(tab, width, height)) == (night, width, height, [])
+
+        // The tower takes all but 392 pixels of the height, as far as the width allows.
+        expect tower_height(tab) > F64(height - 392).clamp(272.0, F64(width) * 1.06) - 0.1
+      }
+    }
+  }
+}
+
+test "the story stays above the tower where there's room, and on screens too small to fit anyway" {
+  tab = open_tab("/")
+  for (width, height) in [(360, 664), (820, 1180), (359, 553), (360, 552)] {
+    tab.resize(width, height)
+    is_above = tab.bounding_box(css(".story")).y < tab.bounding_box(css(".stage")).y
+    expect (width, height, is_above) == (width, height, true)
+  }
+}
+
 test "the page survives being used at random" {
   set_time_limit(2m)
   open_tab("/").run_random_steps(60)
