@@ -30,6 +30,9 @@ one has only been tried in Chromium.
   library too. A hold is called off, so it pours nothing and doesn't count against par. The new
   supper starts with no splash or sound from the old one. Reloading or closing the page before the
   stairs clear earns nothing.
+- **On an upright screen** of at least 360 by 553 pixels, the tower, the gauge and the big button are
+  in view together. If it's under 664 high, the night's story is at the foot of the page. Smaller
+  screens may have to be scrolled.
 - R starts over, S halves the speed while you hold the lid, M switches the sound, and ? shows help.
 
 Where the brief was silent, this is what was decided.
@@ -107,7 +110,7 @@ These are **only tested.**
 - The forecast on the tower is what happens. During a hold, no size that the gauge shows as safe
   adds to the library's soup or puts any of its own there, whenever it's let go.
 - What the page shows. Page tests play it by key, pointer and touch, read back its figures and
-  lists, and sample the canvas's pixels.
+  lists, sample the canvas's pixels, and measure what's in view on screens of many sizes.
 - What a page test can't reach, which test/real_browser.mjs checks in Chromium: the writing on the
   canvas, silence when the sound is off or a supper is left, several mouse buttons at once, a window
   that loses the focus, and canvases that the browser wipes. For the last two it sends the browser's

@@ -110,6 +110,21 @@ h1 {
   .stage { touch-action: pan-y pinch-zoom; }
 }
 
+/* Below this height the tower stops shrinking, so the story goes last and the gaps close up. */
+@media (orientation: portrait) and (min-width: 360px) and (min-height: 553px)
+  and (max-height: 41.49rem) {
+  .game {
+    grid-template: "header" auto "week" auto "stage" auto "desk" auto "story" 1fr / minmax(0, 1fr);
+    box-sizing: border-box;
+    padding-bottom: 1rem;
+  }
+
+  .game > header { padding-block: 0.1rem; }
+  .stage { margin-top: 0.2rem; }
+  .desk { margin-top: 0.2rem; padding-bottom: 0; }
+  .hold-area { margin-top: -0.2rem; }
+}
+
 /* A phone on its side has little height to spare. */
 @media (max-height: 32rem) and (orientation: landscape) {
   :root { --side: 0.75rem; }
