@@ -2,17 +2,10 @@ import random
 import test_tabs { BrowserTab, css, open_tab, wait }
 import ./rules/night { Night }
 import ./player {
-  choose, figures, first_two_nights, open_game, pour, serve, time_for, week_of_stars,
+  choose, figures, first_two_nights, open_game, serve, serve_until_soon, time_for, week_of_stars,
 }
 
 with test_tabs
-
-// Lets the stairs clear between pours, but waits only half a second after the last.
-fn serve_until_soon(tab: BrowserTab, sizes: [Int]) {
-  serve(tab, sizes[..sizes.size - 1])
-  pour(tab, sizes[sizes.size - 1])
-  wait(500ms)
-}
 
 test "a win is kept if the next night is picked before the stairs clear" {
   set_time_limit(2m)

@@ -55,3 +55,10 @@ pub fn serve(tab: BrowserTab, sizes: [Int]) {
     tab.set_frame_rate(20)
   }
 }
+
+// Lets the stairs clear between pours, but waits only half a second after the last.
+pub fn serve_until_soon(tab: BrowserTab, sizes: [Int]) {
+  serve(tab, sizes[..sizes.size - 1])
+  pour(tab, sizes[sizes.size - 1])
+  wait(500ms)
+}

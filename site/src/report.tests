@@ -1,7 +1,7 @@
 import test_tabs { BrowserTab, css, wait }
 import ./art/point { at }
 import ./art/trails { count_spot }
-import ./player { color_in_picture, figures, open_game, pour, serve }
+import ./player { color_in_picture, figures, open_game, pour, serve, serve_until_soon }
 
 with test_tabs
 
@@ -106,4 +106,14 @@ test "a pour that was picked after one supper isn't still picked after the next"
     if picks_one { tab.click("Follow pour 2") }
     tab.click("Cook it again")
   }
+}
+
+test "a supper that ends while the help is open gives its verdict when the help closes" {
+  set_time_limit(2m)
+  tab = open_game()
+  serve_until_soon(tab, [7, 7, 4])
+  tab.click("How to play")
+  wait(10s)
+  tab.click("Back to the soup")
+  expect tab.is_focused(css("#verdict", text: "A perfect supper!"))
 }
