@@ -117,3 +117,56 @@ test "a supper that ends while the help is open gives its verdict when the help 
   tab.click("Back to the soup")
   expect tab.is_focused(css("#verdict", text: "A perfect supper!"))
 }
+
+type Closing = click | enter | space | escape | click_outside
+
+// Opens the help by its button, or else by its key with the focus on another button, and returns
+// the button that had the focus.
+fn open_help(tab: BrowserTab, by_key: Bool) -> Str {
+  if by_key { tab.press_in("Sound", "?") } else { tab.click("How to play") }
+  if by_key { "Sound" } else { "How to play" }
+}
+
+fn close_help(tab: BrowserTab, closing: Closing) {
+  expect tab.is_focused(css("dialog h2"))
+  match closing {
+    :click => tab.click("Back to the soup")
+    :enter => tab.press_in("Back to the soup", "enter")
+    :space => tab.press_in("Back to the soup", "space")
+    :escape => tab.press("escape")
+    :click_outside => {
+      tab.point_at(css("dialog"), -20.0, 20.0)
+      tab.pointer_down()
+      tab.pointer_up()
+    }
+  }
+
+  expect tab.count(css("dialog")) == 0
+}
+
+test "however the help is closed, the verdict gets the focus just if the supper ended behind it" {
+  set_time_limit(5m)
+  tab = open_game()
+  tab.set_frame_rate(10)
+  for i, closing in Closing.all {
+    by_key = i % 2 == 1
+    sizes: List<Int> = if i < 3 { [7, 7, 4] } else { [14, 14, 8] }
+    for size in sizes { pour(tab, size) }
+
+    // It's opened before the supper ends, as it ends, and afterwards.
+    for ends_now in [false, true, false] {
+      opener = open_help(tab, by_key)
+      if ends_now {
+        expect tab.count(css("#verdict")) == 0
+        wait(8s)
+      }
+
+      close_help(tab, closing)
+      wait(200ms)
+      expect (closing, tab.is_focused(opener)) == (closing, not ends_now)
+      if ends_now { expect tab.is_focused(css("#verdict")) }
+    }
+
+    tab.click("Cook it again")
+  }
+}
