@@ -23,8 +23,9 @@ one has only been tried in Chromium.
 - **There are seven nights,** each with its own appetites, lid and landings. A night earns a star if
   every bowl is filled, a second if the library is dry too, and a third if it took no more pours
   than par. The browser remembers your best.
-- **A supper ends** when every bowl is full or the pot is empty, and the stairs have cleared. Pick
-  any pour in the account to follow it down the tower.
+- **A supper ends** when every bowl is full or the pot is empty, and the stairs have cleared. The
+  verdict then gets the focus, or if the help is open, as soon as that's closed. Pick any pour in
+  the account to follow it down the tower.
 - **Leaving a supper,** by picking another night or starting over, earns at once just the stars that
   waiting for the stairs to clear would have. Soup that's on them counts where it would land, in the
   library too. A hold is called off, so it pours nothing and doesn't count against par. The new

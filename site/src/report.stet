@@ -7,6 +7,7 @@ import ./game
 import ./rules/stairway { Place }
 import ./rules/supper { Supper }
 import ./rules/tally
+import ./toolbar
 import ./words
 
 // The pour that the tower is showing by itself. Otherwise it shows them all.
@@ -22,9 +23,16 @@ pub live traced: List<Place> = if not game.supper.is_over() {
 }
 
 pub view Report(supper: Supper) {
-  task start_with_every_pour {
-    @traced_pour = none
-    Window.focus("verdict")
+  var is_announced = false
+
+  task start_with_every_pour { @traced_pour = none }
+
+  // Nothing behind the help can take the focus, so this waits for that to close.
+  task announce {
+    run while not toolbar.shows_help
+
+    if not @is_announced { Window.focus("verdict") }
+    @is_announced = true
   }
 
   <h2 id="verdict" tabindex="-1">{verdict(supper)}</h2>
