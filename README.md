@@ -29,8 +29,7 @@ one has only been tried in Chromium.
 - **Leaving a supper,** by picking another night or starting over, earns at once just the stars that
   waiting for the stairs to clear would have. Soup that's on them counts where it would land, in the
   library too. A hold is called off, so it pours nothing and doesn't count against par. The new
-  supper starts with no splash or sound from the old one. Reloading or closing the page before the
-  stairs clear earns nothing.
+  supper starts with no splash or sound from the old one.
 - **On an upright screen** of at least 360 by 553 pixels, the tower, the gauge and the big button are
   in view together. If it's under 664 high, the night's story is at the foot of the page. Smaller
   screens may have to be scrolled.
@@ -44,18 +43,18 @@ Where the brief was silent, this is what was decided.
 - A lid that blows off loses its froth on the rafters, and that counts as a pour.
 - A hold that's interrupted, as by leaving the tab or scrolling, pours nothing.
 
-## Open questions
+## Limits
 
-- **Should the gauge show when timing matters?** A column's dots are for letting go in the middle of
-  its time, so with other soup on the stairs they can be off for an early or a late release. Its red
-  warning covers every moment, and the counts on the tower are exact. Such columns could be marked.
-- **Should the gauge warn of soup that's already bound for the library?** Only the tower does. A
-  size that leaves that soup alone looks just as safe as one that would sweep it clear.
-- **Should a finger on the tower ever scroll?** On an upright screen it does, so one that slips
-  loses its hold. Otherwise the page could be scrolled only from outside the tower.
-- **Should one bad entry cost every night's stars?** A saved record that can't be read counts as
-  empty, and the next result replaces it, though the browser keeps a copy. The game never writes
-  such a record itself. It could instead keep the nights that it can read.
+- Reloading or closing the page before the stairs clear earns nothing for that supper.
+- A column's dots are for letting go in the middle of its time, so with other soup on the stairs
+  they can be off for an early or a late release. They aren't marked when timing matters. The red
+  warning covers every moment.
+- The gauge warns only of what this pour would do. Soup that's already bound for the library is
+  shown on the tower.
+- On an upright screen, a finger that slides up or down the tower scrolls, and pours nothing. A lost
+  hold costs no soup, and a swipe that poured would.
+- A saved record that can't be read counts as empty, for every night, and the next result replaces
+  it. The game never writes such a record itself.
 
 ## The rules, and how they're checked
 
