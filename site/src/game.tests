@@ -89,22 +89,13 @@ fn leave(tab: BrowserTab, way: Way) {
   }
 }
 
-// Poured with no pauses, these earn three stars, two, one and none.
-const plays: List<(Night, List<Int>)> = [
-  (:monday, [7, 7, 4]),
-  (:thursday, [10, 4, 10, 4, 4, 1]),
-  (:monday, [12, 7, 7, 4]),
-  (:thursday, [10]),
-]
-
-// Two players make the same moves at the same time. Then one leaves, and the other waits.
-test "whenever and however a supper is left, every night has the stars that waiting would give" {
-  set_time_limit(5m)
+// Two players pour the same sizes with no pauses. Then one leaves, at a moment that's drawn, and
+// the other waits. That's done once with the lid at rest, and once during a hold.
+fn expect_leaving_is_like_waiting(night: Night, sizes: [Int], stars: Int, ways: [Way; 2]) {
   (leaver, stayer) = (open_tab("/"), open_tab("/", browser: "stayer"))
   both = [leaver, stayer]
-  var rng = random.new(1), results = Set<Text>()
-  for round in 0..8 {
-    (night, sizes) = plays[round % plays.size]
+  var rng = random.new(u64(stars))
+  for (way, is_holding) in [(ways[0], false), (ways[1], true)] {
     for tab in both {
       tab.set_frame_rate(10)
       tab.store(:local, "record", `{"best":{"sunday":1}}`)
@@ -119,16 +110,13 @@ test "whenever and however a supper is left, every night has the stars that wait
     }
 
     wait(100ms * rng.below(20))
-
-    // Each play is left once with the lid at rest, and once during a hold.
-    is_holding = round >= plays.size
     if is_holding {
       for tab in both { tab.key_down("space") }
       wait(100ms * rng.below(20))
     }
 
     expect figures(leaver) == figures(stayer)
-    leave(leaver, Way.all[(round + round / plays.size) % Way.all.size])
+    leave(leaver, way)
     at_once = week_of_stars(leaver)
     if is_holding {
       // Opening the help calls off a hold.
@@ -139,10 +127,28 @@ test "whenever and however a supper is left, every night has the stars that wait
     // The leaver has nothing to watch, and frames are what make this slow.
     leaver.set_frame_rate(1)
     wait(8s)
-    expect (round, at_once) == (round, week_of_stars(stayer))
-    expect (round, week_of_stars(leaver)) == (round, at_once)
-    results.add(stayer.texts(css(".week .stars b"))[Int(night)])
+    expect stayer.texts(css(".week .stars b"))[Int(night)] == "★".repeat(stars)
+    expect (way, at_once) == (way, week_of_stars(stayer))
+    expect (way, week_of_stars(leaver)) == (way, at_once)
   }
+}
 
-  expect results == Set.of(["", "★", "★★", "★★★"])
+test "leaving a perfect supper gives every night the stars that waiting would" {
+  set_time_limit(5m)
+  expect_leaving_is_like_waiting(:monday, [7, 7, 4], 3, [:click_a_night, :arrow_key])
+}
+
+test "leaving a supper that's over par gives every night the stars that waiting would" {
+  set_time_limit(5m)
+  expect_leaving_is_like_waiting(:thursday, [10, 4, 10, 4, 4, 1], 2, [:arrow_key, :r_key])
+}
+
+test "leaving a supper with a wet library gives every night the stars that waiting would" {
+  set_time_limit(5m)
+  expect_leaving_is_like_waiting(:monday, [12, 7, 7, 4], 1, [:r_key, :start_over_button])
+}
+
+test "leaving a supper that's far from won gives every night the stars that waiting would" {
+  set_time_limit(5m)
+  expect_leaving_is_like_waiting(:thursday, [10], 0, [:start_over_button, :click_a_night])
 }
