@@ -30,9 +30,9 @@ one has only been tried in Chromium.
   waiting for the stairs to clear would have. Soup that's on them counts where it would land, in the
   library too. A hold is called off, so it pours nothing and doesn't count against par. The new
   supper starts with no splash or sound from the old one.
-- **On an upright screen** of at least 360 by 553 pixels, the tower, the gauge and the big button are
-  in view together. If it's under 664 high, the night's story is at the foot of the page. Smaller
-  screens may have to be scrolled.
+- **On an upright screen** of at least 360 by 553 pixels, the tower, the gauge and the big button
+  are in view together. If it's under 664 high, the night's story is at the foot of the page.
+  Smaller screens may have to be scrolled.
 - R starts over, S halves the speed while you hold the lid, M switches the sound, and ? shows help.
 
 Where the brief was silent, this is what was decided.
