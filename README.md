@@ -14,15 +14,15 @@ one has only been tried in Chromium.
 
 ## Playing
 
-- **Hold** the big button, the tower or the space bar, and let go to pour. During play, Space always
-  holds the lid, so use Enter for the other buttons.
+- **Hold** the big button, the tower or the space bar, and let go to pour. During play, Space holds
+  the lid unless you're typing a number, so use Enter for the other buttons.
 - **The gauge** has a column for each size of pour, with a dot for each ladleful in the color of the
   place where it would end. A red column could send some of its own soup into the library, or leave
   that wetter than it would be anyway. Between holds the gauge assumes that you'll wait for the
   stairs to clear, and once you press it allows for the soup that's on them.
-- **There are seven nights,** each with its own appetites, lid and landings. A night earns a star if
-  every bowl is filled, a second if the library is dry too, and a third if it took no more pours
-  than par. The browser remembers your best.
+- **There are seven nights in the week, and 999 guest nights,** each with its own appetites, lid and
+  landings. A night earns a star if every bowl is filled, a second if the library is dry too, and a
+  third if it took no more pours than par. The browser remembers your best for each.
 - **A supper ends** when every bowl is full or the pot is empty, and the stairs have cleared. The
   verdict then gets the focus, or if the help is open, as soon as that's closed. Pick any pour in
   the account to follow it down the tower.
@@ -31,11 +31,40 @@ one has only been tried in Chromium.
   library too. A hold is called off, so it pours nothing and doesn't count against par. The new
   supper starts with no splash or sound from the old one.
 - **On an upright screen** of at least 360 by 553 pixels, the tower, the gauge and the big button
-  are in view together. If it's under 664 high, the night's story is at the foot of the page.
-  Smaller screens may have to be scrolled.
+  are in view together. If it's under 664 high, the night's story is at the foot of the page. The
+  recipe and a guest night's number may have to be scrolled to, and starting any supper scrolls back
+  to the top. Smaller screens may have to be scrolled.
 - R starts over, S halves the speed while you hold the lid, M switches the sound, and ? shows help.
 
-Where the brief was silent, this is what was decided.
+### Guest nights
+
+- **A number always gives the same night,** and no two have the same appetites. Each has a pot of at
+  most 99, a lid of 10 to 16, five or more hungry lodgers, a red column in its opening gauge, and a
+  line of story that's true of it. Repeating one size on clear stairs never earns three stars.
+- **On every fifth night** the dragon is hungry and no single pour reaches it, so it takes a chase.
+- **The Guests tab** opens the lowest number that has fewer than two stars, or else 1, and so does
+  Sunday's verdict. The tab shows the guests' stars in all. A guest night's verdict offers the next
+  number, except at 999.
+- **Type a number** on a guest night to go to it, which is leaving the supper. Anything but a whole
+  number from 1 to 999 is refused with a message. That, or the number in play, leaves the supper
+  alone. No shortcut works in that field.
+- **The address** ends in `?guest=42` just while guest night 42 is in play, and opening it starts
+  that night. Any other value is ignored. Changing nights adds nothing to the browser's history.
+
+### Recipes
+
+- **Every night has a recipe,** which is a list of steps from a full pot. A step is one pour, or a
+  chase of two, and begins with the stairs clear.
+- **Following it uses every step and earns three stars,** whenever you let go within a size's time,
+  and whether a chase's second hold begins at once or up to half a second later.
+- **A guest night's** has 4 to 9 pours and leaves 4 to 12 ladlefuls in the pot. Par is one pour more.
+- **It's hidden until you ask,** which costs no stars. It stays shown on starting over, and is hidden
+  again on another night.
+- **While it's shown,** and the pours so far have had its sizes, the gauge marks the next size, or
+  both sizes of a chase in order. A mark never hides a red warning. After any other pour, or a blown
+  lid, the marks go and the recipe says to start over.
+
+### Where the brief was silent
 
 - Each landing's lip holds back a ladleful or more, and that's all its lodger can take from one
   surge. Soup above the lip leaps if it's fast enough, and the rest turns the corner at half speed.
