@@ -1,5 +1,5 @@
 import test_tabs { BrowserTab, css, open_tab, role }
-import ./rules/night { Night }
+import ./rules/weekdays { Day }
 import ./player { choose }
 
 with test_tabs
@@ -44,7 +44,7 @@ test "a small phone shows the tower, the gauge and the button, and can scroll to
   tab = open_tab("/")
   for (width, height) in [(375, 553), (360, 640)] {
     tab.resize(width, height)
-    for night in Night.all {
+    for night in Day.all {
       choose(tab, night)
       expect (height, night, out_of_view(tab, width, height)) == (height, night, [])
       expect tower_height(tab) >= 272.0
@@ -60,7 +60,7 @@ test "a small phone shows the tower, the gauge and the button, and can scroll to
 test "every upright screen from 360 by 553 has them all in view on every night, at full size" {
   set_time_limit(5m)
   tab = open_tab("/")
-  for night in Night.all {
+  for night in Day.all {
     choose(tab, night)
     for width in [360, 375, 430, 552, 820] {
       for height in [553, 600, 640, 663, 664, 740, 932, 1180] {

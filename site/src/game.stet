@@ -19,7 +19,7 @@ const tick_ms = 1000.0 / F64(ticks_a_second)
 // What's holding the lid. Only that can let it go, so a second finger or key changes nothing.
 pub type Grip = key(Text) | pointer(Int)
 
-pub var supper = Supper(saved.record.night_to_play())
+pub var supper = Supper(saved.record.day_to_play().night())
 var grip: Grip? = none
 
 pub live outlook = forecast.outlook(@supper)
@@ -45,13 +45,13 @@ fn change(make_change: fn(edit Supper)) {
     if saved.settings.has_sound { sound.play(item) }
   }
 
-  if @supper.is_over() and not before.is_over() { saved.note(@supper.night(), @supper.stars()) }
+  if @supper.is_over() and not before.is_over() { saved.note(@supper.night().id, @supper.stars()) }
 }
 
 // The supper that's being left keeps whatever it was about to earn.
 pub fn begin(night: Night) {
   stars = forecast.stars_on_leaving(@supper)
-  if stars > 0 { saved.note(@supper.night(), stars) }
+  if stars > 0 { saved.note(@supper.night().id, stars) }
   @supper = Supper(night)
   effects.clear()
   sound.clear()

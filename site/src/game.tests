@@ -1,6 +1,6 @@
 import random
 import test_tabs { BrowserTab, css, open_tab, wait }
-import ./rules/night { Night }
+import ./rules/weekdays { Day }
 import ./player {
   choose, figures, first_two_nights, open_game, serve, serve_until_soon, time_for, week_of_stars,
 }
@@ -91,7 +91,7 @@ fn leave(tab: BrowserTab, way: Way) {
 
 // Two players pour the same sizes with no pauses. Then one leaves, at a moment that's drawn, and
 // the other waits. That's done once with the lid at rest, and once during a hold.
-fn expect_leaving_is_like_waiting(night: Night, sizes: [Int], stars: Int, ways: [Way; 2]) {
+fn expect_leaving_is_like_waiting(night: Day, sizes: [Int], stars: Int, ways: [Way; 2]) {
   (leaver, stayer) = (open_tab("/"), open_tab("/", browser: "stayer"))
   both = [leaver, stayer]
   var rng = random.new(u64(stars))

@@ -1,7 +1,7 @@
 // Helpers for the tests that play in a browser tab.
 import test_tabs { BrowserTab, TestColor, css, open_tab, wait }
 import ./art/point { Point }
-import ./rules/night { Night }
+import ./rules/weekdays { Day }
 
 pub fn open_game() -> BrowserTab {
   tab = open_tab("/")
@@ -40,7 +40,7 @@ pub fn is_soup(color: TestColor) -> Bool {
   color.a >= 80 and color.g > 170 and color.g - color.b > 100 and color.g - color.r > 40
 }
 
-pub fn choose(tab: BrowserTab, night: Night) {
+pub fn choose(tab: BrowserTab, night: Day) {
   tab.click(css("[role=tab]:nth-child({Int(night) + 1})"))
 }
 

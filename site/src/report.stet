@@ -66,16 +66,19 @@ view Star(is_earned: Bool, children: view()) {
 }
 
 view Onward(supper: Supper) {
-  live next = supper.night().next()
+  live next = match supper.night().id {
+    :weekday(day) => day.next()
+  }
+
   live should_go_on = supper.stars() >= 2 and @next is not none
 
   <div class="onward">
     <button class.primary={not @should_go_on} on.click={game.begin(supper.night())}>
       "Cook it again"
     </button>
-    if @next is some(night) {
-      <button class.primary={@should_go_on} on.click={game.begin(night)}>
-        "On to {night.day}"
+    if @next is some(day) {
+      <button class.primary={@should_go_on} on.click={game.begin(day.night())}>
+        "On to {day.label}"
       </button>
     }
   </div>

@@ -1,14 +1,14 @@
 // What the browser remembers between visits.
 import json { Json }
 import storage
-import ./rules/night { Night }
+import ./rules/night { NightId }
 import ./rules/record { Record }
 import ./rules/supper { Stars }
 
 live record_slot = storage.slot("record", Record())
 pub live record = @record_slot.value
 
-pub fn note(night: Night, stars: Stars) { @record_slot.change(it => it.note(night, stars)) }
+pub fn note(night: NightId, stars: Stars) { @record_slot.change(it => it.note(night, stars)) }
 
 pub data Settings { has_sound: Bool = true, is_slow: Bool = false }
 Settings is Json

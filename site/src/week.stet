@@ -2,36 +2,41 @@
 import widgets/tabs
 import ./game
 import ./rules/night { Night }
+import ./rules/weekdays { Day }
 import ./saved
 
 pub view Week() {
+  :weekday(today) = game.supper.night().id
+
   <tabs.Tabs
     id="week"
     class="week"
     aria-label="Night"
-    items={Night.all}
-    selected={game.supper.night()}
-    on.select={if value != game.supper.night() { game.begin(value) }}
+    items={Day.all}
+    selected={today}
+    on.select={if value != today { game.begin(value.night()) }}
   >
-    view label(night) {
-      <span aria-hidden="true">{night.day.first_bytes(3)}</span>
-      stars = saved.record.stars(night)
+    view label(day) {
+      <span aria-hidden="true">{day.label.first_bytes(3)}</span>
+      stars = saved.record.stars(:weekday(day))
       <span class="stars" aria-hidden="true">
         <b>{"★".repeat(stars)}</b>{"★".repeat(3 - stars)}
       </span>
-      <span class="sr-only">"{night.day}, {stars.with_noun("star", "stars")}"</span>
+      <span class="sr-only">"{day.label}, {stars.with_noun("star", "stars")}"</span>
     }
   </tabs.Tabs>
 }
 
 pub view Story(night: Night) {
+  :weekday(day) = night.id
+
   <hgroup class="story">
-    <h2>{night.title}</h2>
-    <p>{story(night)}</p>
+    <h2>{day.title}</h2>
+    <p>{story(day)}</p>
   </hgroup>
 }
 
-table story(night: Night) -> Text {
+table story(day: Day) -> Text {
   :monday    => "The soup’s boiling over, so it may as well feed the lodgers. Hold the lid to "
     + "build froth, then let go. Fill every bowl, and keep the library dry."
   :tuesday   => "Bigger surges run faster, and leap the gaps. Take care: once a bowl is full, "

@@ -1,39 +1,42 @@
-import ./night { Night }
-import ./playing { hold_for, let_settle, pass, played }
+import ./night { Night, NightId }
+import ./playing {
+  friday, hold_for, let_settle, monday, pass, played, saturday, thursday, tuesday, wednesday, week,
+}
+import ./weekdays { Day }
 
 fn wet_sizes(supper: Supper) -> List<Size> {
   prospects(supper).filter(it => it.wets_library).map(it => it.size)
 }
 
 test "there's a prospect for every size from the froth so far up to the lid's limit" {
-  var supper = Supper(:thursday)
+  var supper = Supper(thursday)
   expect prospects(supper).map(it => it.size) == [1, 2, 3, 4, 5, 6, 7, 8, 9, 10]
   hold_for(edit supper, 8)
   expect prospects(supper).map(it => it.size) == [8, 9, 10]
 }
 
 test "there's none for more than the pot holds, or once it's empty" {
-  expect prospects(played(:monday, [[14], [14]])).size == 8
-  expect prospects(played(:monday, [[14], [14], [8]])) == []
+  expect prospects(played(monday, [[14], [14]])).size == 8
+  expect prospects(played(monday, [[14], [14], [8]])) == []
 }
 
 test "a prospect says where each ladleful would go" {
-  expect prospects(Supper(:monday))[3].places
+  expect prospects(Supper(monday))[3].places
     == [:bowl(:cat), :bowl(:cat), :bowl(:owl), :bowl(:mouse)]
 }
 
 test "full bowls let more soup through, so a size that was safe comes to wet the library" {
-  expect wet_sizes(Supper(:tuesday)) == []
-  expect wet_sizes(played(:tuesday, [[10], [10]])) == [11, 12, 13]
+  expect wet_sizes(Supper(tuesday)) == []
+  expect wet_sizes(played(tuesday, [[10], [10]])) == [11, 12, 13]
 }
 
 test "a library that's already wet doesn't make every size look dangerous" {
-  expect wet_sizes(played(:monday, [[12]])) == [11, 12, 13]
+  expect wet_sizes(played(monday, [[12]])) == [11, 12, 13]
 }
 
 test "a size that would fall into the library is unsafe, even if it takes other soup's place there" {
   // The six is bound for the library. Thirteen would sweep it clear, and then fall in itself.
-  var supper = played(:friday, [[7], [7], [7]])
+  var supper = played(friday, [[7], [7], [7]])
   hold_for(edit supper, 6)
   supper.release()
   supper.press()
@@ -43,7 +46,7 @@ test "a size that would fall into the library is unsafe, even if it takes other 
 }
 
 test "a prospect allows for overtaking a trickle that's still on the stairs" {
-  var supper = Supper(:thursday)
+  var supper = Supper(thursday)
   hold_for(edit supper, 4)
   supper.release()
   expect not prospects(supper)[9].places.has(:bowl(:dragon))
@@ -52,7 +55,7 @@ test "a prospect allows for overtaking a trickle that's still on the stairs" {
 }
 
 test "what's still to land is the froth and the soup on the stairs, and not what has landed" {
-  var supper = played(:monday, [[1]])
+  var supper = played(monday, [[1]])
   hold_for(edit supper, 2)
   supper.release()
   hold_for(edit supper, 1)
@@ -61,13 +64,13 @@ test "what's still to land is the froth and the soup on the stairs, and not what
 
 test "the outlook turns when the pot holds less than the bowls still want" {
   // The first leaves 6 ladlefuls for bowls that want 6, and the second 12 for bowls that want 14.
-  expect outlook(played(:monday, [[14], [8], [8]])) == :more_to_pour
-  expect outlook(played(:monday, [[14], [10]])) == :too_little_left
-  expect outlook(played(:monday, [[14], [7], [7], [4]])) == :enough_on_its_way
+  expect outlook(played(monday, [[14], [8], [8]])) == :more_to_pour
+  expect outlook(played(monday, [[14], [10]])) == :too_little_left
+  expect outlook(played(monday, [[14], [7], [7], [4]])) == :enough_on_its_way
 }
 
 test "it isn't too late while another pour can sweep up soup that's going to waste" {
-  var supper = played(:tuesday, [[12], [9], [12], [2], [2], [6]])
+  var supper = played(tuesday, [[12], [9], [12], [2], [2], [6]])
   for size in [3, 2] {
     hold_for(edit supper, size)
     supper.release()
@@ -82,19 +85,19 @@ test "it isn't too late while another pour can sweep up soup that's going to was
 }
 
 test "with the pot empty, the outlook needn't wait for the last soup to land" {
-  var supper = played(:monday, [[10], [10], [6], [6]])
+  var supper = played(monday, [[10], [10], [6], [6]])
   hold_for(edit supper, 4)
   supper.release()
   expect (supper.pot, outlook(supper)) == (0, :enough_on_its_way)
 
-  supper = played(:monday, [[7], [7], [14]])
+  supper = played(monday, [[7], [7], [14]])
   hold_for(edit supper, 8)
   supper.release()
   expect (supper.pot, outlook(supper)) == (0, :too_little_left)
 }
 
 test "froth that's still being held isn't counted as on its way" {
-  var supper = played(:monday, [[7], [7]])
+  var supper = played(monday, [[7], [7]])
   hold_for(edit supper, 4)
   expect outlook(supper) == :more_to_pour
   supper.release()
@@ -116,11 +119,11 @@ fn after(night: Night, pours: [(PourSize, u8)]) -> Supper {
 }
 
 test "what's forecast at the moment of letting go is what happens" (
-  night: Night,
+  day: Day,
   pours: [(PourSize, u8); 3],
   last: PourSize,
 ) {
-  var supper = after(night, pours)
+  var supper = after(day.night(), pours)
   hold_for(edit supper, last)
   forecast = outcome(supper)
   supper.release()
@@ -149,32 +152,32 @@ fn expect_honest_warnings(take supper: Supper) {
 }
 
 test "no size that's shown as safe wets the library, whenever it's let go" (
-  night: Night,
+  day: Day,
   pours: [(PourSize, u8); 2],
 ) {
-  expect_honest_warnings(after(night, pours))
+  expect_honest_warnings(after(day.night(), pours))
 }
 
 // Generated suppers seldom get here, since it takes full bowls or the largest pours.
 test "that's so too whenever soup is already on its way to the library" {
   set_time_limit(2m)
-  var tried = Set<Night>()
-  for night in Night.all {
+  var tried = Set<NightId>()
+  for night in week {
     for size in 1..=night.lid_limit {
       var supper = played(night, [[5], [5], [5]])
       hold_for(edit supper, size)
       supper.release()
       if outcome(supper).in_library() == supper.stairway.in_library() { continue }
-      tried.add(night)
+      tried.add(night.id)
       expect_honest_warnings(supper)
     }
   }
 
-  expect tried.has(:friday) and tried.has(:saturday)
+  expect tried.has(friday.id) and tried.has(saturday.id)
 }
 
 test "a size is unsafe even if only a moment in the middle of its time wets the library" {
-  expect_honest_warnings(after(:wednesday, [(4, 0), (4, 0)]))
+  expect_honest_warnings(after(wednesday, [(4, 0), (4, 0)]))
 }
 
 // The prospects, found by really letting go at every tick of the hold and waiting.
@@ -203,10 +206,10 @@ test "a prospect warns just when it should, and shows a release in the middle of
   // In the first, soup that's already poured is bound for the library. In the others, a few ticks
   // decide whether a trickle is overtaken.
   for (night, size, pause) in [
-    (Night.monday, 12, 0),
-    (:thursday, 4, 0),
-    (:thursday, 4, 65),
-    (:wednesday, 6, 5),
+    (monday, 12, 0),
+    (thursday, 4, 0),
+    (thursday, 4, 65),
+    (wednesday, 6, 5),
   ] {
     var supper = played(night, [])
     hold_for(edit supper, size)

@@ -4,9 +4,11 @@
 import random
 import ./forecast
 import ./night { Night }
+import ./playing { week }
 import ./stairway { Place }
 import ./supper { Supper }
 import ./tower { Landing, fork_at }
+import ./weekdays { Day }
 
 // `trail` has each staircase that the ladleful has been on.
 data Ladleful { pour: Int, trail: List<Landing> = [] }
@@ -220,8 +222,8 @@ fn expect_same_ending(supper: Supper, model: Model) {
   }
 }
 
-test "the supper agrees with a plain model, however it's played" (night: Night, turns: [Turn; 8]) {
-  _ = expect_agreement(night, turns)
+test "the supper agrees with a plain model, however it's played" (day: Day, turns: [Turn; 8]) {
+  _ = expect_agreement(day.night(), turns)
 }
 
 // Generated turns are mostly short, so these spread evenly over the sizes, and keep the stairs
@@ -229,7 +231,7 @@ test "the supper agrees with a plain model, however it's played" (night: Night, 
 test "busy suppers agree with the model too, and between them reach every place" {
   set_time_limit(2m)
   var rng = random.new(1), places = Set<Place>()
-  for night in Night.all {
+  for night in week {
     for _ in 0..12 {
       turns = List.filled_by(14, _ => Turn {
         hold: rng.below(night.lid_limit * 10 + 35),

@@ -1,4 +1,4 @@
-import ./playing { hold_for, played }
+import ./playing { hold_for, monday, played, thursday }
 
 fn news_over(edit supper: Supper, ticks: Int) -> List<News> {
   var all = List<News>()
@@ -12,7 +12,7 @@ fn news_over(edit supper: Supper, ticks: Int) -> List<News> {
 }
 
 test "a pour is reported, then each ladleful as it lands, and a bowl only when it fills" {
-  var supper = played(:monday, [[2], [2]])
+  var supper = played(monday, [[2], [2]])
   hold_for(edit supper, 3)
   before = copy supper
   supper.release()
@@ -22,7 +22,7 @@ test "a pour is reported, then each ladleful as it lands, and a bowl only when i
 }
 
 test "a lid that's held too long is reported to rattle many times, and then to blow off once" {
-  var supper = Supper(:monday)
+  var supper = Supper(monday)
   supper.press()
   news = news_over(edit supper, 300)
   expect news.count(it => it is :frothed(_)) == 13
@@ -32,7 +32,7 @@ test "a lid that's held too long is reported to rattle many times, and then to b
 }
 
 test "an overtaking is reported once" {
-  var supper = Supper(:thursday)
+  var supper = Supper(thursday)
   hold_for(edit supper, 4)
   supper.release()
   hold_for(edit supper, 10)

@@ -1,6 +1,16 @@
 // Helpers for the tests that play a supper.
 import ./night { Night }
 import ./supper { Supper }
+import ./weekdays { Day }
+
+pub const monday = Day.monday.night()
+pub const tuesday = Day.tuesday.night()
+pub const wednesday = Day.wednesday.night()
+pub const thursday = Day.thursday.night()
+pub const friday = Day.friday.night()
+pub const saturday = Day.saturday.night()
+pub const sunday = Day.sunday.night()
+pub const week = Day.all.map(day => day.night())
 
 pub fn pass(edit supper: Supper, ticks: Int) {
   for _ in 0..ticks { supper.tick() }

@@ -1,3 +1,6 @@
+import ./playing { monday, saturday, sunday, thursday, wednesday }
+import ./weekdays { Day }
+
 fn settled(night: Night, pours: [Size]) -> Stairway {
   var stairway = Stairway(night)
   for ladlefuls in pours {
@@ -13,29 +16,29 @@ fn bowls(stairway: Stairway) -> List<(Landing, Size)> {
 }
 
 test "a trickle turns at every corner, and leaves a little on each landing" {
-  expect bowls(settled(:sunday, [5])) == [(:cat, 2), (:owl, 1), (:mouse, 1), (:toad, 1)]
+  expect bowls(settled(sunday, [5])) == [(:cat, 2), (:owl, 1), (:mouse, 1), (:toad, 1)]
 }
 
 test "a large surge leaps two gaps, and leaves only what the lips hold back" {
-  expect bowls(settled(:wednesday, [16])) == [(:cat, 2), (:ghost, 2), (:dragon, 12)]
+  expect bowls(settled(wednesday, [16])) == [(:cat, 2), (:ghost, 2), (:dragon, 12)]
 }
 
 test "what a dead end's bowl can't hold drains into the moat" {
-  stairway = settled(:wednesday, [16, 16])
+  stairway = settled(wednesday, [16, 16])
   expect stairway.amount_at(:bowl(:dragon)) == 18
   expect stairway.amount_at(:moat(:dragon)) == 6
 }
 
 test "soup that leaps the hedgehog's gap lands in the library" {
-  expect settled(:monday, [10]).in_library() == 0
-  expect settled(:monday, [12]).in_library() > 0
+  expect settled(monday, [10]).in_library() == 0
+  expect settled(monday, [12]).in_library() > 0
 }
 
 test "soup that leaps the mouse's gap lands in the library, and the rest turns down to the toad" {
   // Five ladlefuls are above the lip, and this speed is halfway to a full leap.
   var starting = List<Surge>(), rests = List<Rest>()
   surge = Surge { staircase: :mouse, soup: [0, 1, 2, 3, 4, 5], speed: 620 }
-  arrive(surge, :wednesday, edit starting, edit rests)
+  arrive(surge, wednesday, edit starting, edit rests)
   expect rests.map(rest => (rest.pour, rest.place))
     == [(2, :bowl(:mouse)), (0, :library(:mouse)), (1, :library(:mouse))]
   expect starting == [Surge { staircase: :toad, soup: [3, 4, 5], speed: 310 }]
@@ -44,16 +47,15 @@ test "soup that leaps the mouse's gap lands in the library, and the rest turns d
 test "the same surge divides differently on a landing of another shape" {
   // Ten ladlefuls reach the cat at a speed of 860. Eight clear her usual gap, but Saturday's is
   // wider and has a higher lip, so only two do.
-  expect bowls(settled(:wednesday, [10]))
-    == [(:cat, 2), (:ghost, 2), (:hedgehog, 1), (:skeleton, 5)]
-  expect bowls(settled(:saturday, [10]))
+  expect bowls(settled(wednesday, [10])) == [(:cat, 2), (:ghost, 2), (:hedgehog, 1), (:skeleton, 5)]
+  expect bowls(settled(saturday, [10]))
     == [(:cat, 3), (:owl, 2), (:mouse, 2), (:toad, 1), (:ghost, 2)]
 }
 
 test "an overtaken trickle is carried farther than either surge would go alone" {
-  expect settled(:thursday, [4, 10]).amount_at(:bowl(:dragon)) == 0
+  expect settled(thursday, [4, 10]).amount_at(:bowl(:dragon)) == 0
 
-  var stairway = Stairway(:thursday)
+  var stairway = Stairway(thursday)
   stairway.pour(4)
   for _ in 0..110 { stairway.tick() }
   stairway.pour(10)
@@ -63,7 +65,7 @@ test "an overtaken trickle is carried farther than either surge would go alone" 
 }
 
 test "each ladleful is laid to rest in the tick when it gets there" {
-  var stairway = Stairway(:monday), landed = List<List<Place>>()
+  var stairway = Stairway(monday), landed = List<List<Place>>()
   stairway.pour(3)
   while not stairway.is_still() {
     before = stairway.rests.size
@@ -77,10 +79,10 @@ test "each ladleful is laid to rest in the tick when it gets there" {
 type PourSize = Int where 1 <= it <= 16
 
 test "however pours overlap, none passes through another, and all soon come to rest" (
-  night: Night,
+  day: Day,
   pours: [(PourSize, u8); 6],
 ) {
-  var stairway = Stairway(night)
+  var stairway = Stairway(day.night())
   for (ladlefuls, pause) in pours {
     stairway.pour(ladlefuls)
     for _ in 0..=pause {

@@ -1,8 +1,8 @@
 // The gap and the lip at the cat's, the owl's, the mouse's, the ghost's and the hedgehog's
 // landings.
-fn shapes(night: Night) -> List<(Size, Size)> {
+fn shapes(day: Day) -> List<(Size, Size)> {
   Landing.all.filter_map(landing => {
-    shape = night.shape(landing, try tower.fork_at(landing))
+    shape = day.night().shape(landing, try tower.fork_at(landing))
     some((shape.gap, shape.lip))
   })
 }
@@ -19,5 +19,5 @@ test shapes {
 }
 
 test "each night leads on to the next, and Sunday is the last" {
-  expect Night.all.filter_map(night => night.next()) == Night.all[1..]
+  expect Day.all.filter_map(day => day.next()) == Day.all[1..]
 }
