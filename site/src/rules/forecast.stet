@@ -184,7 +184,7 @@ fn hold_through(edit supper: Supper, size: Size) -> List<Stairway> {
   outcomes
 }
 
-fn wait_out(edit supper: Supper) {
+pub fn wait_out(edit supper: Supper) {
   while supper.is_stirring() {
     invariant after_waiting(supper) == after_waiting(old supper)
     invariant if not old supper.lid.is_down() {

@@ -1,5 +1,6 @@
 // What sets one night's supper apart from another's. The rules hold whatever these numbers are.
 import ./fork { Shape }
+import ./recipe { Step }
 import ./tower { Fork, Landing }
 import ./weekdays { Day }
 
@@ -15,6 +16,7 @@ pub data Night {
   pot: Size,
   lid_limit: LidLimit,
   par: Size,
+  recipe: List<Step>,
   appetites: [Size; 9] = [0; 9],
   altered_shapes: [Shape?; 9] = [none; 9],
 }

@@ -1,5 +1,6 @@
 // Helpers for the tests that play a supper.
 import ./night { Night }
+import ./recipe
 import ./supper { Supper }
 import ./weekdays { Day }
 
@@ -49,4 +50,34 @@ pub fn play(edit supper: Supper, groups: [List<Size>]) {
 
     let_settle(edit supper)
   }
+}
+
+// How a player times a step. Each size is let go `late` ticks into its time, but the lid's largest
+// is let go `late_at_limit` ticks into its own, which is longer. `pause` comes before a chaser.
+pub data Timing { late: Int, late_at_limit: Int, pause: Int }
+
+// Follows the night's recipe as a player would, taking the timings in turn for its steps.
+pub fn followed(night: Night, timings: [Timing]) -> Supper {
+  var supper = Supper(night)
+  for at, step in night.recipe {
+    timing = timings[at % timings.size]
+    for size in step.sizes() {
+      late = if size == night.lid_limit { timing.late_at_limit } else { timing.late }
+      supper.press()
+      pass(edit supper, (size - 1) * 10 + late)
+      supper.release()
+      pass(edit supper, timing.pause)
+    }
+
+    let_settle(edit supper)
+  }
+
+  supper
+}
+
+// Whether the supper has ended with three stars, after just the recipe's pours.
+pub fn is_won_by_recipe(supper: Supper) -> Bool {
+  supper.is_over()
+    and supper.stars() == 3
+    and supper.stairway.pours == recipe.sizes_in(supper.night().recipe)
 }

@@ -27,7 +27,7 @@ pub fn Supper.new(night: Night) -> Supper {
   Supper { pot: night.pot, lid: :resting, stairway: Stairway(night) }
 }
 
-pub fn Supper.night(self) -> Night { @stairway.night }
+pub fn Supper.night(self) -> read Night { @stairway.night }
 
 pub fn Supper.froth(self) -> Size {
   // No pour is empty, or more than the lid or the pot holds.
