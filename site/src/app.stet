@@ -2,10 +2,11 @@
 import widgets/tabs
 import widgets/tooltips
 import ./controls { Advice, Figures, HoldButton }
+import ./cookbook { Recipe }
 import ./game
 import ./gauge { Gauge }
 import ./orders { Orders }
-import ./report { Report }
+import ./report { Account, Verdict }
 import ./stage { Stage }
 import ./toolbar { Toolbar }
 import ./week { Story, Week }
@@ -31,7 +32,7 @@ view Page() {
     <Stage/>
     <tabs.Panel id="week" class="desk">
       if game.supper.is_over() {
-        <Report supper={game.supper}/>
+        <Verdict supper={game.supper}/>
       } else {
         <Gauge/>
         <HoldButton/>
@@ -39,6 +40,8 @@ view Page() {
         <Figures supper={game.supper}/>
         <Orders supper={game.supper}/>
       }
+      <Recipe/>
+      if game.supper.is_over() { <Account supper={game.supper}/> }
     </tabs.Panel>
     <tooltips.Tooltips/>
   </main>

@@ -21,6 +21,7 @@ pub type Grip = key(Text) | pointer(Int)
 
 pub var supper = Supper(saved.record.day_to_play().night())
 var grip: Grip? = none
+pub var shows_recipe = false
 
 pub live outlook = forecast.outlook(@supper)
 
@@ -52,10 +53,13 @@ fn change(make_change: fn(edit Supper)) {
 pub fn begin(night: Night) {
   stars = forecast.stars_on_leaving(@supper)
   if stars > 0 { saved.note(@supper.night().id, stars) }
+  if night.id != @supper.night().id { @shows_recipe = false }
   @supper = Supper(night)
   effects.clear()
   sound.clear()
 }
+
+pub fn toggle_recipe() { @shows_recipe = not @shows_recipe }
 
 pub fn press(grip: Grip) {
   if not @supper.can_press() { return }

@@ -91,6 +91,24 @@ li {
 .unsafe[aria-current] { background: rgb(255 77 77 / 0.3); outline-color: var(--alarm); }
 .unsafe[aria-current] .size { background: var(--alarm); }
 
+/* A recipe's mark goes around its size and under it, which leaves all of a warning in view. */
+.marked { position: relative; }
+.marked .size { outline: 2px solid var(--gold); outline-offset: -1px; }
+
+.tag {
+  position: absolute;
+  top: calc(100% - 2px);
+  left: 50%;
+  translate: -50%;
+  padding: 0 2px;
+  border-radius: 0.25rem;
+  background: var(--gold);
+  color: var(--well);
+  font-size: 0.6rem;
+  font-weight: 700;
+  line-height: 0.65rem;
+}
+
 @media (orientation: portrait), (max-height: 32rem) {
   .gauge { --dot: 4px; padding: 0.4rem; }
   .dot { width: 11px; }

@@ -2,6 +2,7 @@
 // of the place where that would end up.
 import icons { Icon }
 import ./art/colors { library_color, moat_color, place_color }
+import ./cookbook { Mark }
 import ./game
 import ./rules/forecast { Prospect }
 import ./rules/lid { first_rattling_size }
@@ -38,22 +39,24 @@ pub view Gauge() {
           prospect={@prospects.first_where(it => it.size == size)}
           froth={game.supper.froth()}
           rattles={size >= first_rattling_size(@limit)}
+          mark={cookbook.marks.get(size)}
         />
       }
     </ol>
   </figure>
 }
 
-view Column(size: Size, prospect: Prospect?, froth: Size, rattles: Bool) {
+view Column(size: Size, prospect: Prospect?, froth: Size, rattles: Bool, mark: Mark?) {
   live wets_library = prospect?.wets_library else false
 
   <li
     class.passed={size < froth}
     class.unsafe={@wets_library}
     class.rattles={rattles}
+    class.marked={mark is not none}
     aria-current={if size == froth { some("true") } else { none }}
-    aria-label={describe(size, prospect)}
-    data-tip={describe(size, prospect)}
+    aria-label={describe(size, prospect, mark)}
+    data-tip={describe(size, prospect, mark)}
   >
     <div class="dots">
       for i, place in prospect?.places else [] key i {
@@ -67,11 +70,13 @@ view Column(size: Size, prospect: Prospect?, froth: Size, rattles: Bool) {
       if @wets_library { <Icon name={icons.triangle_alert}/> }
     </div>
     <span class="size">"{size}"</span>
+    if mark is some(it) { <span class="tag">{it.tag}</span> }
   </li>
 }
 
-fn describe(size: Size, prospect: Prospect?) -> Text {
+fn describe(size: Size, prospect: Prospect?, mark: Mark?) -> Text {
   known = prospect else return "Pour {size}: not to be had"
   warning = if known.wets_library { ". It could wet the library!" } else { "" }
-  "Pour {size}: {words.listed(known.places)}{warning}"
+  note = if mark is some(it) { " ({it.meaning})" } else { "" }
+  "Pour {size}{note}: {words.listed(known.places)}{warning}"
 }

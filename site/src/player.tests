@@ -1,5 +1,5 @@
 // Helpers for the tests that play in a browser tab.
-import test_tabs { BrowserTab, TestColor, css, open_tab, wait }
+import test_tabs { BrowserTab, TestColor, becomes_true, css, open_tab, wait }
 import ./art/point { Point }
 import ./rules/weekdays { Day }
 
@@ -61,4 +61,30 @@ pub fn serve_until_soon(tab: BrowserTab, sizes: [Int]) {
   serve(tab, sizes[..sizes.size - 1])
   pour(tab, sizes[sizes.size - 1])
   wait(500ms)
+}
+
+pub fn recipe_steps(tab: BrowserTab) -> List<Text> { tab.texts(css(".recipe li")) }
+
+// The size of each column that the recipe marks, with what's written under it.
+pub fn marks(tab: BrowserTab) -> List<Text> {
+  tags = tab.texts(css(".gauge .tag"))
+  sizes = tab.texts(css(".gauge .marked .size"))
+  List.filled_by(sizes.size, i => "{sizes[i]} {tags[i]}")
+}
+
+// Does as the recipe on the page says, and stops as the last pour leaves the cauldron.
+pub fn follow_recipe(tab: BrowserTab, pause: Duration = 0s) {
+  for at, step in recipe_steps(tab) {
+    if at > 0 { let_stairs_clear(tab) }
+    for i, size in step.words().list().filter_map(word => word.to_int()) {
+      if i > 0 { wait(pause) }
+      pour(tab, size)
+    }
+  }
+}
+
+pub fn let_stairs_clear(tab: BrowserTab) {
+  tab.set_frame_rate(10)
+  expect becomes_true(15s, () => not tab.is_visible("If you wait for the stairs to clear"))
+  tab.set_frame_rate(20)
 }

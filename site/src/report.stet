@@ -22,10 +22,8 @@ pub live traced: List<Place> = if not game.supper.is_over() {
   game.supper.stairway.rests.map(rest => rest.place)
 }
 
-pub view Report(supper: Supper) {
+pub view Verdict(supper: Supper) {
   var is_announced = false
-
-  task start_with_every_pour { @traced_pour = none }
 
   // Nothing behind the help can take the focus, so this waits for that to close.
   task announce {
@@ -42,6 +40,11 @@ pub view Report(supper: Supper) {
     <Star is_earned={supper.stars() >= 3}>"in {supper.night().par} pours or fewer"</Star>
   </ul>
   <Onward supper={supper}/>
+}
+
+pub view Account(supper: Supper) {
+  task start_with_every_pour { @traced_pour = none }
+
   <Totals tally={tally.tally(supper)}/>
   <Pours supper={supper}/>
 }

@@ -1,4 +1,7 @@
-// The witch's recipes. Each is a list of steps from a full pot.
+// The witch's recipes, and how far a supper has followed one. Each is a list of steps from a full
+// pot.
+import ./stairway { on_rafters }
+import ./supper { Supper }
 
 // A step begins with the stairs clear. A chase's second pour follows its first at once.
 pub type Step = pour(Size) | chase(Size, Size)
@@ -12,3 +15,38 @@ pub fn Step.sizes(self) -> List<Size> {
 
 // The size of each pour, in order.
 pub fn sizes_in(steps: [Step]) -> List<Size> { steps.flat_map(step => step.sizes()) }
+
+// `on_step` has the step's position in the recipe, and those of its sizes that are still to pour.
+pub type Progress = on_step(Int, List<Size>) | finished | strayed
+
+pub fn progress(supper: Supper) -> Progress {
+  spec all = sizes_in(supper.night().recipe)
+  spec poured = supper.stairway.pours
+
+  // A blown lid counts as a pour, but never as one of the recipe's, even if it has the right size.
+  spec is_followed = on_rafters(supper.stairway.rests) == 0
+    and poured.size <= all.size
+    and poured == all[..poured.size]
+  claim (result == :strayed) == not is_followed
+  claim (result == :finished) == (is_followed and poured == all)
+
+  // Pouring just those sizes, in that order, ends a step, and no other step has to end first.
+  claim if result is :on_step(at, sizes) {
+    0 <= at < supper.night().recipe.size
+      and not sizes.is_empty()
+      and poured + sizes == sizes_in(supper.night().recipe[..at + 1])
+      and poured.size >= sizes_in(supper.night().recipe[..at]).size
+  }
+
+  (steps, pours) = (supper.night().recipe, supper.stairway.pours)
+  if supper.stairway.amount_at(:rafters) > 0 or not sizes_in(steps).starts_with(pours) {
+    return :strayed
+  }
+
+  for at in 0..steps.size {
+    sizes = sizes_in(steps[..at + 1])
+    if sizes.size > pours.size { return :on_step(at, sizes[pours.size..]) }
+  }
+
+  :finished
+}

@@ -1,0 +1,69 @@
+// Tonight's recipe, for a player who asks for it.
+import icons { Icon }
+import ./game
+import ./rules/recipe { Progress, Step }
+
+live progress = recipe.progress(game.supper)
+
+pub table Mark | tag: Str | meaning: Str {
+  next         | "next"   | "next in the recipe"
+  leader       | "1st"    | "first in the recipe’s chase"
+  chaser       | "2nd"    | "second in the recipe’s chase"
+}
+
+// The sizes that the gauge marks.
+pub live marks: Map<Size, Mark> = if game.shows_recipe and @progress is :on_step(at, sizes) {
+  marks_for(game.supper.night().recipe[at], sizes)
+} else {
+  Map()
+}
+
+fn marks_for(step: Step, still_to_pour: [Size]) -> Map<Size, Mark> {
+  Map.of(still_to_pour, size => match step {
+    :pour(_) => (size, Mark.next)
+    :chase(first, _) => (size, if size == first { Mark.leader } else { Mark.chaser })
+  })
+}
+
+fn toggle() {
+  game.toggle_recipe()
+  Window.scroll_into_view("recipe")
+}
+
+pub view Recipe() {
+  <section id="recipe" class="recipe" aria-label="Recipe">
+    <button aria-expanded={game.shows_recipe} on.click={toggle()}>
+      <Icon name={icons.scroll_text}/>
+      if game.shows_recipe { "Hide the recipe" } else { "Show the recipe" }
+    </button>
+    if game.shows_recipe {
+      steps = game.supper.night().recipe
+      <ol>
+        for at, step in steps key at {
+          is_next = @progress is :on_step(next, _) and next == at
+          <li aria-current={if is_next { some("step") } else { none }}>
+            {wording(step)}
+          </li>
+        }
+      </ol>
+      <p role="status" class.strayed={@progress == :strayed}>{guidance(steps, @progress)}</p>
+    }
+  </section>
+}
+
+fn wording(step: Step) -> Text {
+  match step {
+    :pour(size) => "Pour {size}"
+    :chase(first, second) => "{first} chased by {second}"
+  }
+}
+
+fn guidance(steps: [Step], progress: Progress) -> Str {
+  match progress {
+    :strayed => "Start over to follow the recipe."
+    :finished => "That’s every step."
+    :on_step(_, _) if steps.any(step => step is :chase(_, _)) =>
+      "Let the stairs clear before each step. In a chase, hold the lid again at once."
+    :on_step(_, _) => "Let the stairs clear before each step."
+  }
+}

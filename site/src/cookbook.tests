@@ -1,0 +1,82 @@
+import test_tabs { BrowserTab, css, wait }
+import ./player {
+  choose, figures, follow_recipe, let_stairs_clear, marks, open_game, pour, recipe_steps, serve,
+  week_of_stars,
+}
+
+with test_tabs
+
+fn guidance_shown(tab: BrowserTab) -> List<Text> { tab.texts(css(".recipe p")) }
+
+test "the recipe's marks follow the pours, go at a wrong one, and return on starting over" {
+  tab = open_game()
+  expect (recipe_steps(tab), marks(tab)) == ([], [])
+  tab.click("Show the recipe")
+  expect recipe_steps(tab) == ["Pour 7", "Pour 6", "Pour 5"]
+  expect marks(tab) == ["7 next"]
+  pour(tab, 7)
+  expect marks(tab) == ["6 next"]
+  expect tab.texts(css(".recipe [aria-current]")) == ["Pour 6"]
+  expect guidance_shown(tab) == ["Let the stairs clear before each step."]
+
+  pour(tab, 5)
+  expect (marks(tab), guidance_shown(tab)) == ([], ["Start over to follow the recipe."])
+  tab.press("r")
+  expect (recipe_steps(tab).size, marks(tab)) == (3, ["7 next"])
+
+  choose(tab, :tuesday)
+  expect (recipe_steps(tab), marks(tab)) == ([], [])
+  choose(tab, :monday)
+  expect (recipe_steps(tab), marks(tab)) == ([], [])
+}
+
+test "asking in the middle of a supper leaves it alone, and hiding the recipe hides its marks" {
+  tab = open_game()
+  pour(tab, 7)
+  tab.click("Show the recipe")
+  expect (figures(tab), marks(tab)) == (["29", "1 / par 4", "Dry"], ["6 next"])
+  expect tab.name_of(css(".gauge .marked")).starts_with("Pour 6 (next in the recipe): Cat 2")
+  tab.click("Hide the recipe")
+  expect (recipe_steps(tab), marks(tab)) == ([], [])
+}
+
+test "both sizes of a chase are marked in order, and a blown lid isn't taken for its second" {
+  tab = open_game()
+  choose(tab, :thursday)
+  tab.click("Show the recipe")
+  expect recipe_steps(tab) == ["Pour 9", "3 chased by 10", "3 chased by 10"]
+  pour(tab, 9)
+  expect marks(tab) == ["3 1st", "10 2nd"]
+  pour(tab, 3)
+  expect marks(tab) == ["10 2nd"]
+
+  tab.key_down("space")
+  wait(3s)
+  expect tab.is_visible("The lid blew off!")
+  expect (marks(tab), guidance_shown(tab)) == ([], ["Start over to follow the recipe."])
+}
+
+test "the recipe can be asked for at the verdict, and is still shown for the next try" {
+  set_time_limit(2m)
+  tab = open_game()
+  serve(tab, [14, 14, 8])
+  tab.click("Show the recipe")
+  expect guidance_shown(tab) == ["Start over to follow the recipe."]
+  tab.click("Cook it again")
+  follow_recipe(tab)
+  expect (marks(tab), guidance_shown(tab)) == ([], ["That’s every step."])
+  let_stairs_clear(tab)
+  expect week_of_stars(tab)[0] == "Monday, 3 stars"
+}
+
+test "Sunday's recipe earns three stars on the page, with half a second's pause in each chase" {
+  set_time_limit(5m)
+  tab = open_game()
+  choose(tab, :sunday)
+  tab.click("Show the recipe")
+  follow_recipe(tab, pause: 500ms)
+  let_stairs_clear(tab)
+  expect tab.texts(css("#verdict")) == ["A perfect supper!"]
+  expect tab.texts(css(".pours td:nth-child(2)"))
+    == ["11", "9", "8", "6", "3", "12", "8", "3", "12"]
+}
