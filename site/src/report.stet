@@ -71,6 +71,7 @@ view Star(is_earned: Bool, children: view()) {
 view Onward(supper: Supper) {
   live next = match supper.night().id {
     :weekday(day) => day.next()
+    :guest(_) => none
   }
 
   live should_go_on = supper.stars() >= 2 and @next is not none

@@ -6,7 +6,7 @@ import ./rules/weekdays { Day }
 import ./saved
 
 pub view Week() {
-  :weekday(today) = game.supper.night().id
+  :weekday(today) = game.supper.night().id else return
 
   <tabs.Tabs
     id="week"
@@ -28,7 +28,7 @@ pub view Week() {
 }
 
 pub view Story(night: Night) {
-  :weekday(day) = night.id
+  :weekday(day) = night.id else return
 
   <hgroup class="story">
     <h2>{day.title}</h2>

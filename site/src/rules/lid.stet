@@ -34,6 +34,12 @@ pub fn Lid.froth(self, limit: LidLimit) -> Size {
   }
 }
 
+// The most ticks that the lid can be held for and still pour this size.
+pub fn longest_hold(size: Size, limit: LidLimit) -> Int {
+  if size < limit { return size * ticks_a_ladleful - 1 }
+  (first_rattling_size(limit) - 1) * ticks_a_ladleful + warning_ticks - 1
+}
+
 // The lid a tick later.
 pub fn Lid.next(self, limit: LidLimit) -> Lid {
   claim keeps_warning(self, result)

@@ -6,7 +6,11 @@ import ./weekdays { Day }
 
 pub type LidLimit = Int where 10 <= it <= 16
 
-pub type NightId = weekday(Day)
+pub const last_guest = 999
+
+pub type GuestNumber = Int where 1 <= it <= last_guest
+
+pub type NightId = weekday(Day) | guest(GuestNumber)
 
 // `pot` is how many ladlefuls the cauldron starts with, and `lid_limit` is the most that the lid
 // can hold down at once. A supper that takes no more than `par` pours earns a star. The last two

@@ -10,6 +10,7 @@ pub Record is Json
 fn key_for(night: NightId) -> Text {
   match night {
     :weekday(day) => day.name
+    :guest(number) => "guest {number}"
   }
 }
 
