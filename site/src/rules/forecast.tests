@@ -1,4 +1,5 @@
-import ./night { Night, NightId }
+import ./guests
+import ./night { GuestNumber, Night, NightId }
 import ./playing {
   friday, hold_for, let_settle, monday, pass, played, saturday, thursday, tuesday, wednesday, week,
 }
@@ -120,10 +121,12 @@ fn after(night: Night, pours: [(PourSize, u8)]) -> Supper {
 
 test "what's forecast at the moment of letting go is what happens" (
   day: Day,
+  guest: GuestNumber,
   pours: [(PourSize, u8); 3],
   last: PourSize,
 ) {
-  var supper = after(day.night(), pours)
+  night = each(day.night(), guests.night_for(guest))
+  var supper = after(night, pours)
   hold_for(edit supper, last)
   forecast = outcome(supper)
   supper.release()
@@ -153,9 +156,11 @@ fn expect_honest_warnings(take supper: Supper) {
 
 test "no size that's shown as safe wets the library, whenever it's let go" (
   day: Day,
+  guest: GuestNumber,
   pours: [(PourSize, u8); 2],
 ) {
-  expect_honest_warnings(after(day.night(), pours))
+  night = each(day.night(), guests.night_for(guest))
+  expect_honest_warnings(after(night, pours))
 }
 
 // Generated suppers seldom get here, since it takes full bowls or the largest pours.

@@ -3,7 +3,8 @@
 // shapes with the game, and mustn't call any of its rules.
 import random
 import ./forecast
-import ./night { Night }
+import ./guests
+import ./night { GuestNumber, Night }
 import ./playing { week }
 import ./stairway { Place }
 import ./supper { Supper }
@@ -222,8 +223,29 @@ fn expect_same_ending(supper: Supper, model: Model) {
   }
 }
 
-test "the supper agrees with a plain model, however it's played" (day: Day, turns: [Turn; 8]) {
-  _ = expect_agreement(day.night(), turns)
+test "the supper agrees with a plain model, however it's played" (
+  day: Day,
+  guest: GuestNumber,
+  turns: [Turn; 8],
+) {
+  night = each(day.night(), guests.night_for(guest))
+  _ = expect_agreement(night, turns)
+}
+
+test "the model wins by a guest night's recipe too" (guest: GuestNumber) {
+  night = guests.night_for(guest)
+  var model = Model { night, pot: night.pot }
+  for step in night.recipe {
+    for size in step.sizes() {
+      model.press()
+      while model.froth() < size { model.tick() }
+      model.release()
+    }
+
+    for _ in 0..750 { model.tick() }
+  }
+
+  expect (model.stars(), model.pours) == (3, night.par - 1)
 }
 
 // Generated turns are mostly short, so these spread evenly over the sizes, and keep the stairs
@@ -231,7 +253,7 @@ test "the supper agrees with a plain model, however it's played" (day: Day, turn
 test "busy suppers agree with the model too, and between them reach every place" {
   set_time_limit(2m)
   var rng = random.new(1), places = Set<Place>()
-  for night in week {
+  for night in week + [1, 10, 42, 995, 999].map(it => guests.night_for(it)) {
     for _ in 0..12 {
       turns = List.filled_by(14, _ => Turn {
         hold: rng.below(night.lid_limit * 10 + 35),

@@ -1,3 +1,5 @@
+import ./guests
+import ./night { GuestNumber }
 import ./playing { monday, saturday, sunday, thursday, wednesday }
 import ./weekdays { Day }
 
@@ -80,9 +82,11 @@ type PourSize = Int where 1 <= it <= 16
 
 test "however pours overlap, none passes through another, and all soon come to rest" (
   day: Day,
+  guest: GuestNumber,
   pours: [(PourSize, u8); 6],
 ) {
-  var stairway = Stairway(day.night())
+  night = each(day.night(), guests.night_for(guest))
+  var stairway = Stairway(night)
   for (ladlefuls, pause) in pours {
     stairway.pour(ladlefuls)
     for _ in 0..=pause {

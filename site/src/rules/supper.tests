@@ -1,3 +1,5 @@
+import ./guests
+import ./night { GuestNumber }
 import ./playing {
   blow_off, friday, hold_for, let_settle, monday, pass, play, played, sunday, thursday,
 }
@@ -95,9 +97,11 @@ type Move = press | release | simmer_down | wait(u8)
 
 test "however it's played, a full second of rattling comes before any soup hits the rafters" (
   day: Day,
+  guest: GuestNumber,
   moves: [Move; 12],
 ) {
-  var supper = Supper(day.night()), rattled = 0
+  night = each(day.night(), guests.night_for(guest))
+  var supper = Supper(night), rattled = 0
   for move in moves {
     match move {
       :press => supper.press()
