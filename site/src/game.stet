@@ -3,7 +3,7 @@ import ./effects
 import ./rules/forecast
 import ./rules/lid { ticks_a_second }
 import ./rules/news
-import ./rules/night { Night }
+import ./rules/night { Night, NightId }
 import ./rules/supper { Supper }
 import ./saved
 import ./sound
@@ -57,6 +57,11 @@ pub fn begin(night: Night) {
   @supper = Supper(night)
   effects.clear()
   sound.clear()
+}
+
+// Asking for the night that's in play leaves its supper alone.
+pub fn go_to(night: NightId) {
+  if night != @supper.night().id { begin(night.night()) }
 }
 
 pub fn toggle_recipe() { @shows_recipe = not @shows_recipe }

@@ -44,6 +44,11 @@ pub fn choose(tab: BrowserTab, night: Day) {
   tab.click(css("[role=tab]:nth-child({Int(night) + 1})"))
 }
 
+pub fn choose_guests(tab: BrowserTab) { tab.click(css("[role=tab]:nth-child(8)")) }
+
+// The story's heading, as it's read out.
+pub fn title(tab: BrowserTab) -> Text { tab.name_of(css(".story h2")) }
+
 // Pours each size in turn, and lets the stairs clear after each.
 pub fn serve(tab: BrowserTab, sizes: [Int]) {
   for size in sizes {

@@ -7,6 +7,7 @@ import ./game
 import ./rules/stairway { Place }
 import ./rules/supper { Supper }
 import ./rules/tally
+import ./saved
 import ./toolbar
 import ./words
 
@@ -69,20 +70,16 @@ view Star(is_earned: Bool, children: view()) {
 }
 
 view Onward(supper: Supper) {
-  live next = match supper.night().id {
-    :weekday(day) => day.next()
-    :guest(_) => none
-  }
-
+  live next = saved.record.night_after(supper.night().id)
   live should_go_on = supper.stars() >= 2 and @next is not none
 
   <div class="onward">
     <button class.primary={not @should_go_on} on.click={game.begin(supper.night())}>
       "Cook it again"
     </button>
-    if @next is some(day) {
-      <button class.primary={@should_go_on} on.click={game.begin(day.night())}>
-        "On to {day.label}"
+    if @next is some(night) {
+      <button class.primary={@should_go_on} on.click={game.go_to(night)}>
+        "On to {words.night_name(night)}"
       </button>
     }
   </div>

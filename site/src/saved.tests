@@ -1,5 +1,8 @@
 import test_tabs { becomes_true, css, wait }
-import ./player { choose, figures, first_two_nights, open_game, pour, serve }
+import ./player {
+  choose, choose_guests, figures, first_two_nights, follow_recipe, let_stairs_clear, open_game,
+  pour, serve, title, week_of_stars,
+}
 
 with test_tabs
 
@@ -49,4 +52,22 @@ test "nothing is saved until the stairs clear, since soup that's on them can sti
   expect first_two_nights(tab) == ["Monday, 0 stars", "Tuesday, 0 stars"]
   wait(6s)
   expect first_two_nights(tab) == ["Monday, 1 star", "Tuesday, 0 stars"]
+}
+
+test "stars that were saved before there were guests are kept, beside the guests' own" {
+  set_time_limit(2m)
+  tab = open_game()
+  tab.store(:local, "record", `{"best":{"monday":3,"tuesday":2}}`)
+  tab.reload()
+  expect title(tab) == "The dragon wakes"
+  before = week_of_stars(tab)
+  expect before[..3] == ["Monday, 3 stars", "Tuesday, 2 stars", "Wednesday, 0 stars"]
+  expect before[7] == "Guests, 0 stars"
+
+  choose_guests(tab)
+  tab.click("Show the recipe")
+  follow_recipe(tab)
+  let_stairs_clear(tab)
+  tab.reload()
+  expect week_of_stars(tab) == before[..7] + ["Guests, 3 stars"]
 }

@@ -25,12 +25,14 @@
   line-height: 1.15;
 }
 
+.week :global([role="tab"]:last-child) { flex-grow: 1.5; }
 .week :global([aria-selected="true"]) { background: #5a43a0; color: var(--cream); }
 .stars { color: rgb(255 255 255 / 0.18); font-size: 0.7rem; }
 .stars b { color: var(--gold); font-weight: inherit; }
 
 .story { grid-area: story; margin: 0.8rem var(--side) 0; }
 h2 { margin: 0; color: var(--gold); font-size: 1.25rem; }
+h2 .stars { margin-left: 0.5rem; font-size: 0.8em; line-height: 1; }
 
 p {
   margin: 0.15rem 0 0;

@@ -1,38 +1,85 @@
 // Choosing a night, and what the witch has to say about it.
 import widgets/tabs
 import ./game
-import ./rules/night { Night }
+import ./rules/night { GuestNumber, Night, NightId }
 import ./rules/weekdays { Day }
 import ./saved
+import ./words
+
+type Tab = weekday(Day) | guests
+
+const all_tabs = Day.all.map(day => Tab.weekday(day)) + [Tab.guests]
+
+live selected: Tab = match game.supper.night().id {
+  :weekday(day) => :weekday(day)
+  :guest(_) => :guests
+}
+
+fn select(tab: Tab) {
+  if tab == @selected { return }
+  game.go_to(match tab {
+    :weekday(day) => :weekday(day)
+    :guests => :guest(saved.record.guest_to_play())
+  })
+}
 
 pub view Week() {
-  :weekday(today) = game.supper.night().id else return
-
   <tabs.Tabs
     id="week"
     class="week"
     aria-label="Night"
-    items={Day.all}
-    selected={today}
-    on.select={if value != today { game.begin(value.night()) }}
+    items={all_tabs}
+    selected={@selected}
+    on.select={select(value)}
   >
-    view label(day) {
-      <span aria-hidden="true">{day.label.first_bytes(3)}</span>
-      stars = saved.record.stars(:weekday(day))
-      <span class="stars" aria-hidden="true">
-        <b>{"★".repeat(stars)}</b>{"★".repeat(3 - stars)}
-      </span>
-      <span class="sr-only">"{day.label}, {stars.with_noun("star", "stars")}"</span>
+    view label(tab) {
+      match tab {
+        :weekday(day) => <Starred
+          night={:weekday(day)}
+          name={day.label}
+          shown={day.label.first_bytes(3)}
+        />
+        :guests => <GuestsLabel/>
+      }
     }
   </tabs.Tabs>
 }
 
-pub view Story(night: Night) {
-  :weekday(day) = night.id else return
+view GuestsLabel() {
+  live total = saved.record.guest_stars()
 
+  <span aria-hidden="true">"Guests"</span>
+  <span class="stars" aria-hidden="true"><b>"★ {@total}"</b></span>
+  <span class="sr-only">"Guests, {@total.with_noun("star", "stars")}"</span>
+}
+
+// A night's name, and the most stars that it has earned.
+view Starred(night: NightId, name: Str, shown: Str) {
+  live stars = saved.record.stars(night)
+
+  <span aria-hidden="true">{shown}</span>
+  <span class="stars" aria-hidden="true"><b>{"★".repeat(@stars)}</b>{"★".repeat(3 - @stars)}</span>
+  <span class="sr-only">"{name}, {@stars.with_noun("star", "stars")}"</span>
+}
+
+pub view GuestName(number: GuestNumber) {
+  name = "Guest night {number}"
+
+  <Starred night={:guest(number)} name={name} shown={name}/>
+}
+
+pub view Story(night: Night) {
   <hgroup class="story">
-    <h2>{day.title}</h2>
-    <p>{story(day)}</p>
+    match night.id {
+      :weekday(day) => {
+        <h2>{day.title}</h2>
+        <p>{story(day)}</p>
+      }
+      :guest(number) => {
+        <h2><GuestName number={number}/></h2>
+        <p>{words.guest_story(number, night)}</p>
+      }
+    }
   </hgroup>
 }
 

@@ -1,5 +1,8 @@
 import test_tabs { css, wait }
-import ./player { choose, figures, open_game, orders, pour, time_for }
+import ./player {
+  choose, choose_guests, figures, follow_recipe, let_stairs_clear, open_game, orders, pour,
+  recipe_steps, serve, time_for, title, week_of_stars,
+}
 
 with test_tabs
 
@@ -45,4 +48,44 @@ test "starting over in the middle of a hold pours nothing, and Space then holds 
   // The button still has the focus, and Space mustn't press it.
   pour(tab, 3)
   expect figures(tab) == ["33", "1 / par 4", "Dry"]
+}
+
+test "Guests opens guest night 1, with its recipe hidden, and its verdict offers the next" {
+  set_time_limit(2m)
+  tab = open_game()
+  choose_guests(tab)
+  expect (title(tab), recipe_steps(tab)) == ("Guest night 1, 0 stars", [])
+  expect figures(tab) == ["34", "0 / par 5", "Dry"]
+  expect orders(tab)
+    == ["Cat 0/3", "Owl 0/4", "Bat 0/8", "Mouse 0/5", "Ghost 0/2", "Hedgehog 0/1", "Skeleton 0/2"]
+  expect tab.texts(css(".story p"))
+    == ["The bowls want 25 ladlefuls in all. Nobody is hungrier than the bat, who wants 8."]
+
+  tab.click("Show the recipe")
+  follow_recipe(tab)
+  let_stairs_clear(tab)
+  expect week_of_stars(tab)[6..] == ["Sunday, 0 stars", "Guests, 3 stars"]
+  tab.click("On to guest night 2")
+  expect (title(tab), recipe_steps(tab)) == ("Guest night 2, 0 stars", [])
+}
+
+test "Guests and Sunday's verdict both lead to the lowest number with under two stars" {
+  set_time_limit(2m)
+  tab = open_game()
+  tab.store(:local, "record", `{"best":{"guest 1":2,"guest 2":3,"guest 3":1,"guest 999":3}}`)
+  expect tab.texts(css(".week .stars b"))[7] == "★ 9"
+  choose_guests(tab)
+  expect title(tab) == "Guest night 3, 1 star"
+
+  // Like any other tab, it leaves the supper alone if it's already selected.
+  pour(tab, 3)
+  tab.store(:local, "record", `{"best":{"guest 1":2,"guest 2":3,"guest 3":2}}`)
+  choose_guests(tab)
+  expect title(tab) == "Guest night 3, 2 stars" and figures(tab)[1].starts_with("1 / ")
+
+  choose(tab, :sunday)
+  for _ in 0..7 { pour(tab, 12) }
+  serve(tab, [6])
+  tab.click("On to guest night 4")
+  expect title(tab) == "Guest night 4, 0 stars"
 }

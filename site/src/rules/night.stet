@@ -1,5 +1,6 @@
 // What sets one night's supper apart from another's. The rules hold whatever these numbers are.
 import ./fork { Shape }
+import ./guests
 import ./recipe { Step }
 import ./tower { Fork, Landing }
 import ./weekdays { Day }
@@ -11,6 +12,15 @@ pub const last_guest = 999
 pub type GuestNumber = Int where 1 <= it <= last_guest
 
 pub type NightId = weekday(Day) | guest(GuestNumber)
+
+pub fn NightId.night(self) -> Night {
+  claim result.id == self
+
+  match self {
+    :weekday(day) => day.night()
+    :guest(number) => guests.night_for(number)
+  }
+}
 
 // `pot` is how many ladlefuls the cauldron starts with, and `lid_limit` is the most that the lid
 // can hold down at once. A supper that takes no more than `par` pours earns a star. The last two
