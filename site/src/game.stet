@@ -1,4 +1,6 @@
 // The supper that's being played, and the clock that drives it.
+import router
+import ./address
 import ./effects
 import ./rules/forecast
 import ./rules/lid { ticks_a_second }
@@ -19,7 +21,7 @@ const tick_ms = 1000.0 / F64(ticks_a_second)
 // What's holding the lid. Only that can let it go, so a second finger or key changes nothing.
 pub type Grip = key(Text) | pointer(Int)
 
-pub var supper = Supper(saved.record.day_to_play().night())
+pub var supper = Supper(opening_night().night())
 var grip: Grip? = none
 pub var shows_recipe = false
 
@@ -36,6 +38,8 @@ live is_dawdling = @supper.lid == :resting
 // The time since the last tick, by which the picture moves soup on between ticks.
 var spare_ms = 0.0
 pub live tick_fraction = @spare_ms / tick_ms
+
+fn opening_night() -> NightId { address.guest_named() else :weekday(saved.record.day_to_play()) }
 
 // Makes a change to the supper, and acts on whatever came of it.
 fn change(make_change: fn(edit Supper)) {
@@ -89,6 +93,12 @@ task simmer_down_on_leaving {
     await Window.wait_for(["blur", "visibilitychange"])
     simmer_down()
   }
+}
+
+task keep_address {
+  restart on @supper.night().id, router.url
+
+  address.name(@supper.night().id)
 }
 
 task keep_time {
