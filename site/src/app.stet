@@ -6,6 +6,7 @@ import ./cookbook { Recipe }
 import ./game
 import ./gauge { Gauge }
 import ./orders { Orders }
+import ./picker { Picker }
 import ./report { Account, Verdict }
 import ./stage { Stage }
 import ./toolbar { Toolbar }
@@ -17,10 +18,17 @@ fn is_for_lid(event: KeyEvent) -> Bool {
   event.key == " " and not toolbar.shows_help and (event.repeat or not game.supper.is_over())
 }
 
+// A key that's let go in the number's field may have been pressed elsewhere, so only presses are
+// left to that.
+fn key_down(event: KeyEvent) {
+  if event.in_text_field { return }
+  if is_for_lid(event) { controls.key_down(event) } else { toolbar.key_down(event) }
+}
+
 view Page() {
   <main
     class="game dark"
-    on.keydown={if is_for_lid(event) { controls.key_down(event) } else { toolbar.key_down(event) }}
+    on.keydown={key_down(event)}
     on.keyup={if is_for_lid(event) { controls.key_up(event) }}
   >
     <header>
@@ -41,6 +49,7 @@ view Page() {
         <Orders supper={game.supper}/>
       }
       <Recipe/>
+      if game.supper.night().id is :guest(number) { <Picker current={number}/> }
       if game.supper.is_over() { <Account supper={game.supper}/> }
     </tabs.Panel>
     <tooltips.Tooltips/>

@@ -93,3 +93,10 @@ pub fn let_stairs_clear(tab: BrowserTab) {
   expect becomes_true(15s, () => not tab.is_visible("If you wait for the stairs to clear"))
   tab.set_frame_rate(20)
 }
+
+pub const number_field = "Guest night’s number"
+
+pub fn go_to_guest(tab: BrowserTab, typed: Str) {
+  tab.type(number_field, typed)
+  tab.press_in(number_field, "enter")
+}

@@ -4,6 +4,7 @@ import icons { Icon }
 import extra/data_table
 import ./art/colors { library_color, moat_color, place_color }
 import ./game
+import ./picker
 import ./rules/stairway { Place }
 import ./rules/supper { Supper }
 import ./rules/tally
@@ -25,16 +26,21 @@ pub live traced: List<Place> = if not game.supper.is_over() {
 
 pub view Verdict(supper: Supper) {
   var is_announced = false
+  var is_read_out = false
 
   // Nothing behind the help can take the focus, so this waits for that to close.
   task announce {
     run while not toolbar.shows_help
 
-    if not @is_announced { Window.focus("verdict") }
+    if @is_announced { return }
     @is_announced = true
+
+    // Taking the focus from someone who's typing would turn their next keys into shortcuts.
+    if picker.has_focus() { @is_read_out = true } else { Window.focus("verdict") }
   }
 
   <h2 id="verdict" tabindex="-1">{verdict(supper)}</h2>
+  if @is_read_out { <p class="sr-only" role="alert">{verdict(supper)}</p> }
   <ul class="earned">
     <Star is_earned={supper.stars() >= 1}>"Every bowl full"</Star>
     <Star is_earned={supper.stars() >= 2}>"and the library dry"</Star>
