@@ -25,7 +25,25 @@ fn key_down(event: KeyEvent) {
   if is_for_lid(event) { controls.key_down(event) } else { toolbar.key_down(event) }
 }
 
+// An upright screen scrolls the whole page, and any other just the desk that the gauge is on.
+fn scroll_to_top() {
+  Window.scroll_into_view("gauge")
+  Window.scroll("html", 0, 0)
+}
+
 view Page() {
+  task bring_into_view {
+    restart on game.suppers_begun
+
+    scroll_to_top()
+
+    // A reload starts a supper too, and by its first frame has gone back to where the page was.
+    if game.suppers_begun == 1 {
+      _ = await Window.next_frame()
+      scroll_to_top()
+    }
+  }
+
   <main
     class="game dark"
     on.keydown={key_down(event)}

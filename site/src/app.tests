@@ -1,6 +1,6 @@
-import test_tabs { BrowserTab, css, open_tab, role }
+import test_tabs { BrowserTab, css, open_tab, role, wait }
 import ./rules/weekdays { Day }
-import ./player { choose }
+import ./player { choose, go_to_guest, marks, open_game, pour, serve }
 
 with test_tabs
 
@@ -84,7 +84,83 @@ test "the story stays above the tower where there's room, and on screens too sma
   }
 }
 
+fn all_tabs_are_in_view(tab: BrowserTab, width: Int, height: Int) -> Bool {
+  [1, 2, 3, 4, 5, 6, 7, 8].all(it => {
+    part = "[role=tab]:nth-child({it})"
+    is_in_view(tab, part, width, height) and not tab.overflows_horizontally(css(part))
+  })
+}
+
+fn scroll_to_foot(tab: BrowserTab) { tab.scroll_by(css(".gauge"), 0.0, 2000.0) }
+
+test "on a small phone, going to a number or starting over brings the game back into view" {
+  tab = open_game(address: "/?guest=1")
+  tab.resize(360, 553)
+  scroll_to_foot(tab)
+  expect out_of_view(tab, 360, 553).has(".stage")
+  go_to_guest(tab, "999")
+  expect out_of_view(tab, 360, 553) == [] and all_tabs_are_in_view(tab, 360, 553)
+  expect tower_height(tab) >= 272.0
+
+  tab.click("Show the recipe")
+  scroll_to_foot(tab)
+  expect out_of_view(tab, 360, 553).has(".stage")
+  tab.press("r")
+  expect out_of_view(tab, 360, 553) == [] and all_tabs_are_in_view(tab, 360, 553)
+  expect marks(tab).size == 1 and is_in_view(tab, ".gauge .tag", 360, 553)
+}
+
+test "so does each other way of starting a supper, upright or not" {
+  set_time_limit(5m)
+  (width, height) = each((360, 553), (844, 390))
+  tab = open_game()
+  tab.resize(width, height)
+  for button in ["Cook it again", "On to Tuesday"] {
+    for size in [14, 14] { pour(tab, size) }
+    serve(tab, [8])
+    tab.scroll_by(css("#verdict"), 0.0, 60.0)
+    tab.click(button)
+    expect (button, out_of_view(tab, width, height)) == (button, [])
+  }
+
+  scroll_to_foot(tab)
+  expect out_of_view(tab, width, height) != []
+  tab.press_in("Show the recipe", "r")
+  expect out_of_view(tab, width, height) == []
+  scroll_to_foot(tab)
+  tab.reload()
+  wait(100ms)
+  expect out_of_view(tab, width, height) == []
+}
+
+// These have the longest story, the widest list of bowls, and a mark under the tallest column.
+test "guest nights fit upright screens too, with the recipe shown and every star won" {
+  set_time_limit(5m)
+  tab = open_game(address: "/?guest=1")
+  all_won = List.filled_by(999, i => "\"guest {i + 1}\":3").join(",")
+  tab.store(:local, "record", "\{\"best\":\{{all_won}}}")
+  expect tab.texts(css(".week .stars b"))[7] == "★ 2997"
+  for number in [738, 244, 39] {
+    go_to_guest(tab, "{number}")
+    tab.click("Show the recipe")
+    for (width, height) in [
+      (360, 553), (360, 663), (360, 664), (375, 667), (552, 553), (820, 1180),
+    ] {
+      tab.resize(width, height)
+      tab.press("r")
+      expect (number, width, height, out_of_view(tab, width, height)) == (number, width, height, [])
+      expect tower_height(tab) >= 272.0 and all_tabs_are_in_view(tab, width, height)
+      expect not tab.overflows_horizontally(css("html"))
+    }
+  }
+}
+
 test "the page survives being used at random" {
   set_time_limit(2m)
   open_tab("/").run_random_steps(60)
+}
+
+test "so does a guest night" {
+  set_time_limit(2m)
+  open_tab("/?guest=5").run_random_steps(60)
 }

@@ -24,6 +24,7 @@ pub type Grip = key(Text) | pointer(Int)
 pub var supper = Supper(opening_night().night())
 var grip: Grip? = none
 pub var shows_recipe = false
+pub var suppers_begun = 1
 
 pub live outlook = forecast.outlook(@supper)
 
@@ -39,7 +40,9 @@ live is_dawdling = @supper.lid == :resting
 var spare_ms = 0.0
 pub live tick_fraction = @spare_ms / tick_ms
 
-fn opening_night() -> NightId { address.guest_named() else :weekday(saved.record.day_to_play()) }
+fn opening_night() -> NightId {
+  address.guest_named() else :weekday(saved.record.day_to_play())
+}
 
 // Makes a change to the supper, and acts on whatever came of it.
 fn change(make_change: fn(edit Supper)) {
@@ -59,6 +62,7 @@ pub fn begin(night: Night) {
   if stars > 0 { saved.note(@supper.night().id, stars) }
   if night.id != @supper.night().id { @shows_recipe = false }
   @supper = Supper(night)
+  @suppers_begun += 1
   effects.clear()
   sound.clear()
 }

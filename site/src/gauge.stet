@@ -20,7 +20,7 @@ pub view Gauge() {
     @prospects = forecast.prospects(game.supper)
   }
 
-  <figure class="gauge">
+  <figure id="gauge" class="gauge">
     <figcaption>
       <b>
         if @is_waiting {

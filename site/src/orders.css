@@ -9,10 +9,11 @@
 
 li {
   display: flex;
+  flex-wrap: wrap;
   align-items: center;
-  gap: 0.35rem;
+  gap: 0 0.25rem;
   margin: 0;
-  padding: 0.25rem 0.5rem;
+  padding: 0.25rem 0.35rem;
   border-radius: 0.5rem;
   background: var(--muted);
   font-size: 0.8rem;
