@@ -11,9 +11,9 @@ pub table lodger_color(landing: Landing) -> Literal {
   :bat      => "#b18cff"
   :mouse    => "#ffa8d0"
   :toad     => "#6fd66f"
-  :ghost    => "#bfe9ff"
+  :ghost    => "#3f7bff"
   :dragon   => "#35d0c0"
-  :hedgehog => "#c9946a"
+  :hedgehog => "#a3703f"
   :skeleton => "#f4efe2"
 }
 
