@@ -88,6 +88,16 @@ view Help() {
         <b>"The lid rattles before it blows. "</b>
         "You then have about a second, or the froth is lost on the rafters."
       </li>
+      <li>
+        <b>"Stuck? Show the recipe. "</b>
+        "It costs no stars, and the gauge marks what to pour next. Start from a full pot, and let "
+        "the stairs clear before each step. In a chase, hold again within half a second."
+      </li>
+      <li>
+        <b>"There are 999 guest nights. "</b>
+        "Pick Guests, and type any number to go to it. Each keeps its own stars, and every fifth "
+        "takes a chase. To share one, send the page’s address."
+      </li>
     </ul>
     <p>"If the timing’s too tight, slow motion halves the speed while you hold the lid."</p>
     <shortcuts.Sheet commands={commands}/>

@@ -1,4 +1,4 @@
-import test_tabs { role, wait }
+import test_tabs { css, role, wait }
 import ./player { figures, open_game, orders, pour, serve, time_for }
 
 with test_tabs
@@ -57,4 +57,14 @@ test "slow motion doesn't slow the soup once the lid is let go" {
   // Ten ladlefuls take 2.1 seconds to reach the cat.
   wait(2500ms)
   expect orders(tab)[0] == "Cat 2/5"
+}
+
+test "the help explains recipes and guests, and can be read to its end on a small phone" {
+  tab = open_game()
+  tab.resize(360, 553)
+  tab.click("How to play")
+  expect tab.texts(css("dialog li b"))[4..]
+    == ["Stuck? Show the recipe.", "There are 999 guest nights."]
+  tab.click("Back to the soup")
+  expect tab.count(css("dialog")) == 0
 }
