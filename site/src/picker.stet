@@ -21,7 +21,11 @@ pub view Picker(current: GuestNumber) {
   fn go() {
     wanted = number_in(@typed)
     @is_refused = wanted is none
-    number = wanted else return
+    number = wanted else {
+      Window.scroll_into_view("guest-refusal")
+      return
+    }
+
     if number == current { return }
     game.go_to(:guest(number))
 

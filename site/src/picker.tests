@@ -83,3 +83,13 @@ test "a verdict is read out to someone who's typing, and leaves them their numbe
   expect title(tab) == "Guest night 7, 0 stars" and tab.is_focused(css("#hold"))
   expect figures(tab)[..2] == ["68", "0 / par 7"]
 }
+
+test "a refusal is in view, even when the field is at the window's foot" {
+  tab = open_game(address: "/?guest=10")
+  tab.resize(1280, 640)
+  tab.type(number_field, "r")
+  tab.scroll_by(css(".orders"), 0.0, 1000.0)
+  tab.press_in(number_field, "enter")
+  box = tab.bounding_box(css(".refusal"))
+  expect box.height > 0.0 and box.y + box.height <= 640.0
+}
