@@ -258,6 +258,7 @@ test("however a supper is left, only the new one is heard", limits, async t => {
   // The last two buttons are in the report, so those suppers have to empty the pot.
   const ways = [
     ["[aria-label='Start over']", [14]],
+    ["[role=tab]:nth-child(7)", [14]],
     ["[role=tab]:last-child", [14]],
     [".onward button:first-child", [8, 14, 14]],
     [".onward button:last-child", [8, 14, 14]],
@@ -273,4 +274,33 @@ test("however a supper is left, only the new one is heard", limits, async t => {
   }
 
   await startSplashing(tab)
+})
+
+// The processor's time is measured, since a busy machine would stretch the clock's.
+test("every guest night starts without a noticeable wait", { timeout: 300_000 }, async t => {
+  const tab = await openGame(t)
+  await tab.run(() => document.querySelector("[role=tab]:last-child").click())
+  await tab.send("Performance.enable", { timeDomain: "threadTicks" })
+  const scriptSeconds = async () =>
+    (await tab.send("Performance.getMetrics")).metrics.find(it => it.name === "TaskDuration").value
+
+  let slowest = { seconds: 0 }
+  for (let number = 999; number >= 1; number--) {
+    const before = await scriptSeconds()
+    const name = await tab.run(async number => {
+      const field = document.querySelector("#guest-number")
+      field.value = number
+      field.dispatchEvent(new Event("input", { bubbles: true }))
+      field.form.requestSubmit()
+      await new Promise(resolve => setTimeout(resolve))
+      return document.querySelector(".story h2 span").textContent
+    }, number)
+
+    assert.equal(name, `Guest night ${number}`)
+    const seconds = await scriptSeconds() - before
+    if (seconds > slowest.seconds) slowest = { number, seconds }
+  }
+
+  t.diagnostic(`slowest: ${JSON.stringify(slowest)}`)
+  assert.ok(slowest.seconds < 0.5, JSON.stringify(slowest))
 })

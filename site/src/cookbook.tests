@@ -80,3 +80,19 @@ test "Sunday's recipe earns three stars on the page, with half a second's pause 
   expect tab.texts(css(".pours td:nth-child(2)"))
     == ["11", "9", "8", "6", "3", "12", "8", "3", "12"]
 }
+
+test "a mark leaves a red column's warning in view" {
+  set_time_limit(2m)
+  tab = open_game(address: "/?guest=10")
+  tab.resize(360, 553)
+  tab.click("Show the recipe")
+  serve(tab, [11, 8, 8, 8])
+
+  // Twelve would wet the library by itself, and is safe only as a chaser.
+  expect marks(tab) == ["4 1st", "12 2nd"]
+  expect tab.texts(css(".marked.unsafe .size")) == ["12"]
+  expect tab.name_of(css(".marked.unsafe")).ends_with("It could wet the library!")
+  sign = tab.bounding_box(css(".marked.unsafe svg"))
+  expect sign.y + sign.height < tab.bounding_box(css(".marked.unsafe .size")).y
+  expect tab.bounding_box(css(".marked.unsafe .tag")).y > sign.y + sign.height
+}

@@ -1,8 +1,9 @@
 import test_tabs { BrowserTab, TestColor, wait }
 import ./art/point { at }
 import ./art/trails { count_spot }
+import ./rules/guests
 import ./rules/stairway { Place }
-import ./player { choose, color_in_picture, is_soup, open_game, pour, time_for }
+import ./player { choose, color_in_picture, go_to_guest, is_soup, open_game, pour, time_for }
 
 with test_tabs
 
@@ -72,4 +73,21 @@ test "Saturday's higher lips are drawn as taller curbs" {
   choose(tab, :saturday)
   wait(100ms)
   expect color_in_picture(tab, above_usual_curb, canvas: "#backdrop") == brass
+}
+
+test "each guest night's own curb and plank are drawn at the cat's landing" {
+  tab = open_game(address: "/?guest=999")
+  brass = TestColor { r: 0xe8, g: 0xb9, b: 0x4f, a: 255 }
+  var seen = Set<(Bool, Bool)>()
+  for number in 1..=12 {
+    shape = guests.night_for(number).altered_shapes[0] else panic("a guest has its own landings")
+    go_to_guest(tab, "{number}")
+    wait(100ms)
+    has_tall_curb = color_in_picture(tab, at(515.0, 457.0), canvas: "#backdrop") == brass
+    has_long_plank = color_in_picture(tab, at(553.0, 484.0), canvas: "#backdrop") == brass
+    expect (number, has_tall_curb, has_long_plank) == (number, shape.lip == 3, shape.gap <= 580)
+    seen.add((has_tall_curb, has_long_plank))
+  }
+
+  expect seen.size == 4
 }
