@@ -48,7 +48,7 @@ pub proof fn leaving_is_like_waiting(supper: Supper) {
 }
 
 // The supper once nothing more would change by itself.
-spec fn after_waiting(supper: Supper) -> Supper {
+pub spec fn after_waiting(supper: Supper) -> Supper {
   decreases supper.stir_left()
 
   if supper.is_stirring() and ticked(supper) returns _ {
@@ -65,7 +65,7 @@ fn called_off(take supper: Supper) -> Supper {
   supper
 }
 
-fn ticked(take supper: Supper) -> Supper {
+pub fn ticked(take supper: Supper) -> Supper {
   supper.tick()
   supper
 }

@@ -1,6 +1,7 @@
 // The guest nights. Each is drafted at random from its number until a draft passes inspection, so
 // any change to what's drawn here, or to its order, gives the numbers other nights.
 import random { Rng }
+import ./following { always_wins }
 import ./forecast { prospects }
 import ./fork { Shape }
 import ./lid { longest_hold, ticks_a_ladleful }
@@ -17,6 +18,12 @@ const fewest_hungry = 5
 pub fn takes_a_chase(number: GuestNumber) -> Bool { number % 5 == 0 }
 
 pub fn night_for(number: GuestNumber) -> Night {
+  claim result.id == :guest(number)
+
+  // Following the recipe earns three stars, with up to half a second's pause in a chase.
+  claim always_wins(Supper(result), result.recipe, usual_longest_pause)
+  claim 2 * usual_longest_pause >= lid.ticks_a_second
+
   var rng = random.new(number)
   loop {
     if drafted(number, edit rng) is some(night) and passes_inspection(night, number) {
@@ -67,6 +74,8 @@ fn is_won_by_repeating(night: Night, size: Size) -> Bool {
 
 // The recipe comes first. Each lodger then wants just what it gives them.
 fn drafted(number: GuestNumber, edit rng: Rng) -> Night? {
+  claim if result is some(night) { night.id == :guest(number) }
+
   house = drafted_house(number, edit rng)
   if not has_right_gauge(house, number) { return none }
 
@@ -94,6 +103,8 @@ fn drafted(number: GuestNumber, edit rng: Rng) -> Night? {
 
 // A lid, the landings, and the most that each lodger might want.
 fn drafted_house(number: GuestNumber, edit rng: Rng) -> Night {
+  claim result.id == :guest(number)
+
   // A stronger lid than 13 nearly always reaches the dragon in one pour.
   lid_limit = 10 + rng.below(if takes_a_chase(number) { 4 } else { 7 })
   var house = Night { id: :guest(number), pot: largest_pot, lid_limit, par: 0, recipe: [] }
