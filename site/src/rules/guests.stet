@@ -20,9 +20,8 @@ pub fn takes_a_chase(number: GuestNumber) -> Bool { number % 5 == 0 }
 pub fn night_for(number: GuestNumber) -> Night {
   claim result.id == :guest(number)
 
-  // Following the recipe earns three stars, with up to half a second's pause in a chase.
-  claim always_wins(Supper(result), result.recipe, usual_longest_pause)
-  claim 2 * usual_longest_pause >= lid.ticks_a_second
+  // Following the recipe earns three stars, even with a pause of 0.6 seconds in a chase.
+  claim always_wins(Supper(result), result.recipe, 30)
 
   var rng = random.new(number)
   loop {

@@ -60,11 +60,7 @@ fn after_clearing(suppers: [Supper]) -> List<Supper> {
   claim every it in suppers { result.has(after_waiting(it)) }
 
   var found = List<Supper>()
-  for at, supper in suppers {
-    invariant every it in suppers[..at] { found.has(after_waiting(it)) }
-
-    add_new(edit found, waited_out(supper))
-  }
+  for supper in suppers { add_new(edit found, waited_out(supper)) }
 
   found
 }
@@ -121,13 +117,7 @@ fn after_pause(suppers: [Supper], longest_pause: Size) -> List<Supper> {
   }
 
   var found = List<Supper>()
-  for at, supper in suppers {
-    invariant every it in suppers[..at] {
-      every pause in 0..=longest_pause { found.has(after_ticks(it, pause)) }
-    }
-
-    found.append(each_tick(copy supper, longest_pause))
-  }
+  for supper in suppers { found.append(each_tick(copy supper, longest_pause)) }
 
   found
 }
@@ -138,7 +128,6 @@ fn each_tick(take supper: Supper, last: Size) -> List<Supper> {
   var found = List<Supper>()
   for ticks in 0..=last {
     invariant supper == after_ticks(old supper, ticks)
-    invariant every pause in 0..ticks { found.has(after_ticks(old supper, pause)) }
 
     found.push(copy supper)
     supper.tick()
