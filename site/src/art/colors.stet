@@ -11,7 +11,7 @@ pub table lodger_color(landing: Landing) -> Literal {
   :bat      => "#b18cff"
   :mouse    => "#ffa8d0"
   :toad     => "#6fd66f"
-  :ghost    => "#3f7bff"
+  :ghost    => "#3a6cff"
   :dragon   => "#35d0c0"
   :hedgehog => "#a3703f"
   :skeleton => "#f4efe2"
