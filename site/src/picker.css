@@ -7,6 +7,15 @@
 }
 
 p { margin: 0; font-size: 0.85rem; }
-.current { position: relative; display: flex; flex-wrap: wrap; align-items: baseline; gap: 0 0.4rem; font-weight: 700; }
+
+.current {
+  position: relative;
+  display: flex;
+  flex-wrap: wrap;
+  align-items: baseline;
+  gap: 0 0.4rem;
+  font-weight: 700;
+}
+
 input { width: 100%; min-width: 0; }
 .refusal { grid-column: 1 / -1; color: var(--alarm); }
