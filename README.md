@@ -12,6 +12,16 @@ one has only been tried in Chromium.
     stet test --scripts    # needs Node 22.15 or later, and Chromium
     stet prove
 
+## Open question
+
+**How long is the time of the lid's largest size?** Each other size lasts a fifth of a second, but
+that one lasts 0.8 seconds, until the lid blows off. The ticket's own recipe for Sunday loses if
+it's let go late in that time, after half a second's pause. To be safe, the recipes here win for the
+whole of it, on every night but Thursday, where no recipe can. Thursday's does so if the pause in a
+chase is 0.38 seconds or less. After half a second's pause, it can fail if the ten is let go in the
+last 0.12 seconds before the lid blows. Closing that gap would mean changing Thursday, which has to
+play as before.
+
 ## Playing
 
 - **Hold** the big button, the tower or the space bar, and let go to pour. During play, Space holds
@@ -24,8 +34,8 @@ one has only been tried in Chromium.
   landings. A night earns a star if every bowl is filled, a second if the library is dry too, and a
   third if it took no more pours than par. The browser remembers your best for each.
 - **A supper ends** when every bowl is full or the pot is empty, and the stairs have cleared. The
-  verdict then gets the focus, or if the help is open, as soon as that's closed. Pick any pour in
-  the account to follow it down the tower.
+  verdict then gets the focus, or if the help is open, as soon as that's closed. If you're typing a
+  number, it's read out instead. Pick any pour in the account to follow it down the tower.
 - **Leaving a supper,** by picking another night or starting over, earns at once just the stars that
   waiting for the stairs to clear would have. Soup that's on them counts where it would land, in the
   library too. A hold is called off, so it pours nothing and doesn't count against par. The new
@@ -43,26 +53,30 @@ one has only been tried in Chromium.
   line of story that's true of it. Repeating one size on clear stairs never earns three stars.
 - **On every fifth night** the dragon is hungry and no single pour reaches it, so it takes a chase.
 - **The Guests tab** opens the lowest number that has fewer than two stars, or else 1, and so does
-  Sunday's verdict. The tab shows the guests' stars in all. A guest night's verdict offers the next
-  number, except at 999.
+  Sunday's verdict. The tab shows the guests' stars in all, and like any tab it does nothing if it's
+  already selected. A guest night's verdict offers the next number, except at 999.
 - **Type a number** on a guest night to go to it, which is leaving the supper. Anything but a whole
   number from 1 to 999 is refused with a message. That, or the number in play, leaves the supper
   alone. No shortcut works in that field.
 - **The address** ends in `?guest=42` just while guest night 42 is in play, and opening it starts
-  that night. Any other value is ignored. Changing nights adds nothing to the browser's history.
+  that night. Any other value, even `042`, is dropped, and the page opens on the week as usual.
+  Changing nights adds nothing to the browser's history.
 
 ### Recipes
 
 - **Every night has a recipe,** which is a list of steps from a full pot. A step is one pour, or a
   chase of two, and begins with the stairs clear.
 - **Following it uses every step and earns three stars,** whenever you let go within a size's time,
-  and whether a chase's second hold begins at once or up to half a second later.
-- **A guest night's** has 4 to 9 pours and leaves 4 to 12 ladlefuls in the pot. Par is one pour more.
-- **It's hidden until you ask,** which costs no stars. It stays shown on starting over, and is hidden
-  again on another night.
+  and whether a chase's second hold begins at once or up to half a second later. Thursday's has one
+  exception, which is in the open question above.
+- **A guest night's** has 4 to 9 pours and leaves 4 to 12 ladlefuls in the pot. Par is one pour
+  more.
+- **It's hidden until you ask,** which costs no stars. It stays shown on starting over, and is
+  hidden again on another night or a reload.
 - **While it's shown,** and the pours so far have had its sizes, the gauge marks the next size, or
   both sizes of a chase in order. A mark never hides a red warning. After any other pour, or a blown
-  lid, the marks go and the recipe says to start over.
+  lid, the marks go and the recipe says to start over. The marks go by sizes alone, so they don't
+  notice a step that was begun too soon.
 
 ### Where the brief was silent
 
@@ -87,8 +101,9 @@ one has only been tried in Chromium.
 
 ## The rules, and how they're checked
 
-These are **proved,** for every night and every way of playing. The proofs are about the game in
-rules/. They stop where the page begins, and they take the nights' and the tower's numbers as given.
+These are **proved,** for every way of playing, and whatever a night's numbers are, so they hold on
+guest nights too. The proofs are about the game in rules/. They stop where the page begins, and they
+take the tower's numbers as given.
 
 - **No soup appears or vanishes.** It's counted in whole ladlefuls, and each one that the night
   began with is in the pot, on the stairs or at rest. That holds for each pour by itself too. No
@@ -128,14 +143,26 @@ rules/. They stop where the page begins, and they take the nights' and the tower
   result when a supper ends or is left, and that the browser keeps it, are only tested.
 - **Leaving never earns more or fewer stars than waiting would,** once any hold is called off. It
   never adds a pour to the count against par, or takes one away.
+- **A recipe that passes its tasting always wins.** However it's timed, each of its sizes can be
+  had, and the supper ends with three stars after just its pours. A guest night's recipe is
+  **checked on every call,** with pauses of up to 0.6 seconds, and a night that fails is drafted
+  again. That each number gets a night in the end, and that the week's recipes pass, are only
+  tested.
+- **A supper has strayed from its recipe** just when the lid has blown off, or the pours aren't the
+  recipe's first ones. Otherwise the sizes that come next are the rest of the step. That the gauge
+  marks them is only tested.
+- **The guest to play** is the lowest number with fewer than two stars, or else 1.
 
 These are **only tested.**
 
+- Everything else that a guest night and its recipe have to be. The tests play all 999, and keep a
+  fingerprint of them so that no change gives a number another night. The stories are tested on
+  examples.
 - The whole game agrees with a slow, plain model of it, on generated suppers. That covers the pace
   of the soup, the lid's timing, and the way down the tower that's drawn for each ladleful.
 - Leaving earns a star just when there's enough on its way for everyone.
-- Every night can be won with a pour to spare. On Thursday and Sunday, no single pour reaches the
-  dragon.
+- Each of the week's nights can be won with a pour to spare. On Thursday and Sunday, no single pour
+  reaches the dragon.
 - The forecast on the tower is what happens. During a hold, no size that the gauge shows as safe
   adds to the library's soup or puts any of its own there, whenever it's let go.
 - What the page shows. Page tests play it by key, pointer and touch, read back its figures and
@@ -143,7 +170,8 @@ These are **only tested.**
 - What a page test can't reach, which test/real_browser.mjs checks in Chromium: the writing on the
   canvas, silence when the sound is off or a supper is left, several mouse buttons at once, a window
   that loses the focus, and canvases that the browser wipes. For the last two it sends the browser's
-  events itself.
+  events itself. It also starts all 999 guest nights, and allows each half a second of the
+  processor. When this was written the slowest took 0.09 seconds, on a server and not a phone.
 
 **Nothing checks** how the game sounds, and nobody has listened to it.
 
@@ -155,11 +183,13 @@ empty.
 | In site/src | |
 |-|-|
 | rules/ | The game, with no vars or views. Start at supper.stet. The claims are all here. |
-| rules/ways.stet, overtaking.stet and clearing.stet | What the claims say about landings, meetings and the stairs clearing. They never run, and are kept apart from the code that they check. |
+| rules/weekdays.stet and guests.stet | The nights. The week's are written out, and a guest's is drafted from its number. tasting.stet tries a recipe at every timing. |
+| rules/ways.stet, overtaking.stet, clearing.stet and following.stet | What the claims say about landings, meetings, the stairs clearing and recipes. They never run, and are kept apart from the code that they check. |
 | art/ | The drawing. layout.stet says where things stand, and scene.stet puts them together. |
 | game.stet | The supper in play, and its clock. |
 | app.stet and the rest | The page around the canvas. |
 
-The page uses Stet's look, icons, tabs, dialog, tooltips, shortcuts and data table. The hold on Space
-is handled by hand, since shortcuts don't hear a key being let go. Toasts were left out, because
-what happens is shown in the tower, where the player is looking.
+The page uses Stet's look, icons, tabs, dialog, tooltips, shortcuts and data table. The hold on
+Space is handled by hand, since shortcuts don't hear a key being let go. Toasts were left out,
+because what happens is shown in the tower, where the player is looking, and a refused number is
+explained beside its field.
