@@ -42,8 +42,8 @@ play as before.
   supper starts with no splash or sound from the old one.
 - **On an upright screen** of at least 360 by 553 pixels, the tower, the gauge and the big button
   are in view together. If it's under 664 high, the night's story is at the foot of the page. The
-  recipe and a guest night's number may have to be scrolled to, and starting any supper scrolls back
-  to the top. Smaller screens may have to be scrolled.
+  recipe and a guest night's number may have to be scrolled to, and starting any supper brings those
+  three back into view. Smaller screens may have to be scrolled.
 - R starts over, S halves the speed while you hold the lid, M switches the sound, and ? shows help.
 
 ### Guest nights

@@ -35,12 +35,14 @@ view Page() {
   task bring_into_view {
     restart on game.suppers_begun
 
-    scroll_to_top()
-
-    // A reload starts a supper too, and by its first frame has gone back to where the page was.
     if game.suppers_begun == 1 {
+      // A reload starts a supper too, and by its first frame has gone back to where the page was.
       _ = await Window.next_frame()
       scroll_to_top()
+    } else {
+      // A very small screen has to scroll the tabs away to show the button.
+      scroll_to_top()
+      Window.scroll_into_view("hold")
     }
   }
 

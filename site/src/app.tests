@@ -133,6 +133,15 @@ test "so does each other way of starting a supper, upright or not" {
   expect out_of_view(tab, width, height) == []
 }
 
+test "on a screen that's too small for the tabs as well, starting over shows those three" {
+  tab = open_game()
+  tab.resize(320, 520)
+  expect out_of_view(tab, 320, 520).has("#hold")
+  scroll_to_foot(tab)
+  tab.press("r")
+  expect out_of_view(tab, 320, 520) == []
+}
+
 // These have the longest story, the widest list of bowls, and a mark under the tallest column.
 test "guest nights fit upright screens too, with the recipe shown and every star won" {
   set_time_limit(5m)

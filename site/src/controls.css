@@ -10,6 +10,7 @@
   font-weight: 700;
   font-variant-numeric: tabular-nums;
   touch-action: none;
+  scroll-margin-bottom: 4px;
 }
 
 .lid-held, .lid-rattling { translate: 0 4px; box-shadow: none; }
