@@ -14,13 +14,11 @@ one has only been tried in Chromium.
 
 ## Open question
 
-**How long is the time of the lid's largest size?** Each other size lasts a fifth of a second, but
-that one lasts 0.8 seconds, until the lid blows off. The ticket's own recipe for Sunday loses if
-it's let go late in that time, after half a second's pause. To be safe, the recipes here win for the
-whole of it, on every night but Thursday, where no recipe can. Thursday's does so if the pause in a
-chase is 0.38 seconds or less. After half a second's pause, it can fail if the ten is let go in the
-last 0.12 seconds before the lid blows. Closing that gap would mean changing Thursday, which has to
-play as before.
+**Is it right that fast soup waits for a chase?** Froth has to build as before, so a trickle that
+ran at triple speed would get away from its chaser. Recipes would then lose, and every fifth guest
+night's dragon would go hungry. So the soup keeps its usual pace while the lid is held or blown off,
+and for 0.6 seconds after a pour. That adds 0.4 seconds to a wait, or 0.93 after a blown lid, which
+is within the second that the ticket allows.
 
 ## Playing
 
@@ -44,7 +42,18 @@ play as before.
   are in view together. If it's under 664 high, the night's story is at the foot of the page. The
   recipe and a guest night's number may have to be scrolled to, and starting any supper brings those
   three back into view. Smaller screens may have to be scrolled.
-- R starts over, S halves the speed while you hold the lid, M switches the sound, and ? shows help.
+- R starts over, S halves the speed while you hold the lid, F switches fast soup, M switches the
+  sound, and ? shows help.
+
+### Fast soup
+
+- **With it on, the soup runs at triple speed while you wait,** so the stairs clear in a third of
+  the time, to within a second. It never runs faster, even when the last trickles are hurried along.
+- **Holds and chases are timed just as they are without it.** The switch changes nothing while the
+  lid is held or blown off, or for 0.6 seconds after a pour that another could follow. So froth,
+  slow motion, the gauge and the recipes work as usual, and it costs no stars.
+- **It can be switched at any moment,** and that doesn't end a hold or start the supper over. It's
+  off on a first visit, and the browser remembers it for every night.
 
 ### Guest nights
 
@@ -68,7 +77,7 @@ play as before.
   chase of two, and begins with the stairs clear.
 - **Following it uses every step and earns three stars,** whenever you let go within a size's time,
   and whether a chase's second hold begins at once or up to half a second later. Thursday's has one
-  exception, which is in the open question above.
+  exception, which is under Limits.
 - **A guest night's** has 4 to 9 pours and leaves 4 to 12 ladlefuls in the pot. Par is one pour
   more.
 - **It's hidden until you ask,** which costs no stars. It stays shown on starting over, and is
@@ -88,6 +97,11 @@ play as before.
 
 ## Limits
 
+- Thursday's recipe can fail if the pause in a chase is over 0.38 seconds, and the ten is then let
+  go just before the lid blows. After half a second's pause, that's the last 0.12 seconds of the 0.8
+  that the lid's largest size lasts. No recipe for that night wins at every timing.
+- With fast soup on, a chase that pauses for more than 0.6 seconds gives its trickle a longer lead
+  than it would otherwise have.
 - Reloading or closing the page before the stairs clear earns nothing for that supper.
 - A column's dots are for letting go in the middle of its time, so with other soup on the stairs
   they can be off for an early or a late release. They aren't marked when timing matters. The red
