@@ -2,6 +2,7 @@
 import router
 import ./address
 import ./effects
+import ./rules/clock
 import ./rules/forecast
 import ./rules/lid { ticks_a_second }
 import ./rules/news
@@ -13,8 +14,6 @@ import ./sound
 // A hidden or stalled tab gets no frames. Counting a long gap as a short one pauses the game, so
 // the lid's rattle can't go by unseen.
 const longest_frame_ms = 100.0
-
-const deepest_trickle = 7
 
 const tick_ms = 1000.0 / F64(ticks_a_second)
 
@@ -28,13 +27,7 @@ pub var suppers_begun = 1
 
 pub live outlook = forecast.outlook(@supper)
 
-live clock_rate = if @is_slowed { 0.5 } else if @is_dawdling { 2.5 } else { 1.0 }
-live is_slowed = saved.settings.is_slow and @supper.lid.is_down()
-
-// Once there's nothing left to decide, the last trickles are hurried along.
-live is_dawdling = @supper.lid == :resting
-  and (@outlook == :enough_on_its_way or @supper.pot == 0)
-  and @supper.stairway.surges.all(surge => surge.depth() <= deepest_trickle)
+live clock_rate = clock.rate(@supper, @outlook, is_slow: saved.settings.is_slow)
 
 // The time since the last tick, by which the picture moves soup on between ticks.
 var spare_ms = 0.0
