@@ -27,7 +27,15 @@ pub var suppers_begun = 1
 
 pub live outlook = forecast.outlook(@supper)
 
-live clock_rate = clock.rate(@supper, @outlook, is_slow: saved.settings.is_slow)
+var ticks_since_pour = 0
+
+live clock_rate = clock.rate(
+  @supper,
+  @outlook,
+  @ticks_since_pour,
+  is_slow: saved.settings.is_slow,
+  is_fast: saved.settings.is_fast,
+)
 
 // The time since the last tick, by which the picture moves soup on between ticks.
 var spare_ms = 0.0
@@ -42,6 +50,7 @@ fn change(make_change: fn(edit Supper)) {
   before = copy @supper
   make_change(edit @supper)
   for item in news.between(before, @supper) {
+    if item is :poured(_) { @ticks_since_pour = 0 }
     effects.show(item)
     if saved.settings.has_sound { sound.play(item) }
   }
@@ -108,6 +117,7 @@ task keep_time {
     last_frame = now
     while @spare_ms >= tick_ms {
       @spare_ms -= tick_ms
+      @ticks_since_pour += 1
       change(supper => supper.tick())
     }
   }

@@ -54,7 +54,7 @@ test "typing sets off no shortcut, and Space doesn't hold the lid there" {
   tab = open_game(address: "/?guest=42")
   pour(tab, 3)
   before = figures(tab)
-  for key in ["r", "s", "m", "?", "space"] { tab.press_in(number_field, key) }
+  for key in ["r", "s", "f", "m", "?", "space"] { tab.press_in(number_field, key) }
   expect (figures(tab), tab.count(css("dialog"))) == (before, 0)
   expect tab.stored(:local, "settings") is none
 }

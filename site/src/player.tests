@@ -88,9 +88,13 @@ pub fn follow_recipe(tab: BrowserTab, pause: Duration = 0s) {
   }
 }
 
+pub fn has_soup_on_stairs(tab: BrowserTab) -> Bool {
+  tab.is_visible("If you wait for the stairs to clear")
+}
+
 pub fn let_stairs_clear(tab: BrowserTab) {
   tab.set_frame_rate(10)
-  expect becomes_true(15s, () => not tab.is_visible("If you wait for the stairs to clear"))
+  expect becomes_true(15s, () => not has_soup_on_stairs(tab))
   tab.set_frame_rate(20)
 }
 

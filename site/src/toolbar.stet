@@ -5,11 +5,12 @@ import widgets/shortcuts
 import ./game
 import ./saved
 
-type Command = start_over | slow_motion | sound | help
+type Command = start_over | slow_motion | fast_soup | sound | help
 
 const commands = [
   shortcuts.Command { id: Command.start_over, label: "Start over", keys: "r" },
   shortcuts.Command { id: Command.slow_motion, label: "Slow motion", keys: "s" },
+  shortcuts.Command { id: Command.fast_soup, label: "Fast soup", keys: "f" },
   shortcuts.Command { id: Command.sound, label: "Sound", keys: "m" },
   shortcuts.Command { id: Command.help, label: "How to play", keys: "?" },
 ]
@@ -26,6 +27,7 @@ fn run(command: Command) {
   match command {
     :start_over => game.begin(game.supper.night())
     :slow_motion => saved.toggle_slow_motion()
+    :fast_soup => saved.toggle_fast_soup()
     :sound => saved.toggle_sound()
     :help => {
       game.simmer_down()
@@ -47,6 +49,7 @@ pub view Toolbar() {
       match command.id {
         :start_over => <Icon name={icons.rotate_ccw}/>
         :slow_motion => <Icon name={icons.snail}/>
+        :fast_soup => <Icon name={icons.rabbit}/>
         :sound => <Icon
           name={if saved.settings.has_sound { icons.volume_2 } else { icons.volume_x }}
         />
@@ -60,6 +63,7 @@ pub view Toolbar() {
 fn is_on(command: Command) -> Bool? {
   match command {
     :slow_motion => saved.settings.is_slow
+    :fast_soup => saved.settings.is_fast
     :sound => saved.settings.has_sound
     :start_over | :help => none
   }
