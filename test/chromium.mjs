@@ -8,7 +8,7 @@ import { tmpdir } from "node:os"
 import { extname, join } from "node:path"
 
 const contentTypes = { ".html": "text/html", ".js": "text/javascript", ".css": "text/css" }
-const keyCodes = { " ": "Space", m: "KeyM", r: "KeyR" }
+const keyCodes = { " ": "Space", f: "KeyF", m: "KeyM", r: "KeyR" }
 const buttonBits = { left: 1, right: 2, middle: 4 }
 
 const server = createServer((request, response) => {
@@ -45,17 +45,17 @@ async function call(method, params = {}, sessionId) {
   return result
 }
 
-// This runs in the page. A frame lasts a tenth of a second, which is five of the game's ticks.
+// This runs in the page. A frame usually lasts 100 ms, which is five of the game's ticks.
 function takeOverFrames() {
   const callbacks = new Map()
   let now = 0, lastId = 0
   window.requestAnimationFrame = callback => (callbacks.set(++lastId, callback), lastId)
   window.cancelAnimationFrame = id => callbacks.delete(id)
-  window.runFrames = async count => {
+  window.runFrames = async (count, ms = 100) => {
     for (let frame = 0; frame < count; frame++) {
       const due = [...callbacks.values()]
       callbacks.clear()
-      now += 100
+      now += ms
       for (const callback of due) callback(now)
       await new Promise(resolve => setTimeout(resolve))
     }

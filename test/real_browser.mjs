@@ -106,6 +106,45 @@ test("starting over clears the splashes", limits, async t => {
   assert.ok(!(await writingInNextFrame(tab)).includes("Kaboom!"))
 })
 
+// Each ladleful is drawn with a gleam, and one on the stairs is drawn last.
+function recordGleams() {
+  const ellipse = CanvasRenderingContext2D.prototype.ellipse
+  CanvasRenderingContext2D.prototype.ellipse = function (x, y, radius, ...rest) {
+    if (radius === 2.4) window.gleam = { x, y }
+    ellipse.call(this, x, y, radius, ...rest)
+  }
+}
+
+// How far a ladleful is drawn to move in each of some frames, which are much shorter than a tick.
+function strides(tab) {
+  return tab.run(async () => {
+    const found = []
+    await runFrames(2, 2)
+    while (found.length < 30) {
+      const before = gleam
+      await runFrames(1, 2)
+      found.push(Math.hypot(gleam.x - before.x, gleam.y - before.y))
+    }
+
+    return found
+  })
+}
+
+test("fast soup moves in every frame, three times as far as usual", limits, async t => {
+  const tab = await openGame(t, recordGleams)
+  await tab.send("Emulation.setEmulatedMedia", {
+    features: [{ name: "prefers-reduced-motion", value: "reduce" }],
+  })
+
+  await tab.pour(1)
+  await tab.frames(20)
+  const [usual] = await strides(tab)
+  await tab.press("f")
+  for (const stride of await strides(tab)) {
+    assert.ok(Math.abs(stride / usual - 3) < 0.1, `${stride} against ${usual}`)
+  }
+})
+
 // This is what a page sees when the GPU restarts, as it may after sleep or when memory is short.
 function loseCanvases(tab) {
   return tab.run(() => {

@@ -1,8 +1,9 @@
 // The switch for fast soup, as a player meets it.
-import test_tabs { BrowserTab, css, wait }
+import test_tabs { BrowserTab, css, open_tab, wait }
+import ./art/point { at }
 import ./player {
-  choose, choose_guests, figures, first_two_nights, has_soup_on_stairs, number_field, open_game,
-  orders, pour,
+  choose, choose_guests, color_in_picture, figures, first_two_nights, follow_recipe,
+  has_soup_on_stairs, is_soup, let_stairs_clear, number_field, open_game, orders, pour, time_for,
 }
 
 with test_tabs
@@ -123,4 +124,112 @@ test "an F in the number's field leaves it off" {
   tab = open_game(address: "/?guest=1")
   tab.press_in(number_field, "f")
   expect not is_on(tab)
+}
+
+test "recipes with chases still earn three stars, with half a second's pause in each" {
+  set_time_limit(5m)
+  tab = open_fast_game(address: each("/", "/?guest=10"))
+  if tab.address() == "/" { choose(tab, :sunday) }
+  tab.click("Show the recipe")
+  expect tab.has_text(css(".recipe"), "chased by")
+  follow_recipe(tab, pause: 500ms)
+  let_stairs_clear(tab)
+  expect verdict(tab) == ["A perfect supper!"]
+}
+
+// Two players, of whom just the second has fast soup.
+fn open_pair() -> [BrowserTab; 2] {
+  fast = open_tab("/", browser: "fast")
+  fast.set_frame_rate(20)
+  fast.press("f")
+  [open_game(), fast]
+}
+
+// How long each has to wait from now for the stairs to clear, to a tenth of a second.
+fn waits(both: [BrowserTab; 2]) -> [Duration; 2] {
+  var waited = [0s, 0s]
+  while both.any(tab => has_soup_on_stairs(tab)) {
+    for i, tab in both {
+      if has_soup_on_stairs(tab) { waited[i] += 100ms }
+    }
+
+    wait(100ms)
+  }
+
+  waited
+}
+
+fn is_about_a_third(waited: [Duration; 2]) -> Bool {
+  waited[0] / 3 - 1s <= waited[1] <= waited[0] / 3 + 1s
+}
+
+// These end at the cat, at the toad, in the library and in the moat.
+test "a lone pour ends in the same places with it on or off, after a third of the wait" {
+  set_time_limit(5m)
+  both = open_pair()
+  for size in [1, 5, 12, 14] {
+    for tab in both { tab.key_down("space") }
+    wait(time_for(size))
+    for tab in both {
+      tab.key_up("space")
+      tab.set_frame_rate(10)
+    }
+
+    waited = waits(both)
+    for tab in both { tab.set_frame_rate(20) }
+    expect (size, waited, is_about_a_third(waited)) == (size, waited, true)
+    expect (orders(both[1]), figures(both[1])) == (orders(both[0]), figures(both[0]))
+  }
+}
+
+test "the lid rattles and stays off for as long as ever, and the wait is still about a third" {
+  set_time_limit(2m)
+  both = open_pair()
+  for tab in both { tab.key_down("space") }
+  wait(time_for(5))
+  for tab in both {
+    tab.key_up("space")
+    tab.key_down("space")
+  }
+
+  // The lid starts to rattle after 2.2 seconds, blows off after 3.4, and is back after 4.8.
+  for (time, shown) in [
+    (2300ms, "It’s rattling! Pour 12"),
+    (1s, "It’s rattling! Pour 14"),
+    (200ms, "The lid blew off!"),
+    (1200ms, "The lid blew off!"),
+    (200ms, "Hold the lid"),
+  ] {
+    wait(time)
+    for tab in both { expect tab.texts(css("#hold")) == [shown] }
+  }
+
+  // The wait began when the lid blew off, 1.5 seconds ago.
+  waited = waits(both)
+  expect waited[0] > 2s and is_about_a_third([waited[0] + 1500ms, waited[1] + 1500ms])
+}
+
+test "slow motion still slows the soup while the lid is held" {
+  tab = open_fast_game()
+  tab.press("s")
+  hold(tab, 2 * time_for(10))
+
+  // Ten ladlefuls take 2.1 seconds to reach the cat, at the usual speed.
+  tab.key_down("space")
+  wait(4s)
+  expect orders(tab)[0] == "Cat 0/5"
+  wait(400ms)
+  expect orders(tab)[0] == "Cat 2/5"
+}
+
+test "a fast surge is drawn where it has got to" {
+  tab = open_fast_game()
+  pour(tab, 10)
+
+  // Of the 105 ticks to the cat's edge, 30 take 0.6 seconds and the rest take 0.5.
+  on_landing = at(490.0, 463.0)
+  wait(900ms)
+  expect not is_soup(color_in_picture(tab, on_landing))
+  wait(200ms)
+  expect is_soup(color_in_picture(tab, on_landing))
 }
