@@ -233,3 +233,42 @@ test "a fast surge is drawn where it has got to" {
   wait(200ms)
   expect is_soup(color_in_picture(tab, on_landing))
 }
+
+test "clicking the switch doesn't end a hold by either key" {
+  key = each("space", "enter")
+  tab = open_game()
+  tab.focus(css("#hold"))
+  tab.key_down(key)
+  wait(500ms)
+  tab.click("Fast soup")
+  wait(600ms)
+  tab.key_up(key)
+  expect figures(tab) == ["30", "1 / par 4", "Dry"] and is_on(tab)
+}
+
+test "a second finger can switch it during a hold, and one finger switches it just once" {
+  tab = open_game()
+  tab.resize(360, 553)
+  tab.finger_down(css("#hold"), 20.0, 20.0)
+  wait(500ms)
+  tab.finger_down("Fast soup", 10.0, 10.0, finger: 2)
+  tab.finger_up(finger: 2)
+  wait(600ms)
+  tab.finger_up()
+  expect figures(tab) == ["30", "1 / par 4", "Dry"] and is_on(tab)
+  tab.tap("Fast soup")
+  expect not is_on(tab)
+}
+
+test "F works while the help is open, and at the verdict" {
+  set_time_limit(2m)
+  tab = open_game()
+  tab.press("?")
+  tab.press("f")
+  tab.click("Back to the soup")
+  expect is_on(tab)
+  for size in [14, 14, 8] { pour(tab, size) }
+  wait(4s)
+  tab.press("f")
+  expect verdict(tab).size == 1 and not is_on(tab)
+}

@@ -19,8 +19,11 @@ var listener = shortcuts.Listener()
 pub var shows_help = false
 
 pub fn key_down(event: KeyEvent) {
-  if event.repeat { return }
-  if @listener.press(event, commands) is some(command) { run(command) }
+  if command_for(event) is some(command) { run(command) }
+}
+
+fn command_for(event: KeyEvent) -> Command? {
+  if event.repeat { none } else { @listener.press(event, commands) }
 }
 
 fn run(command: Command) {
@@ -45,6 +48,12 @@ pub view Toolbar() {
       data-tip={command.label}
       data-tip-keys={command.keys.upper_ascii()}
       on.click={run(command.id)}
+      on.mousedown={if is_switching_in_hold(command.id) { event.prevent_default() }}
+      on.touchend={
+        if not is_switching_in_hold(command.id) { return }
+        event.prevent_default()
+        run(command.id)
+      }
     >
       match command.id {
         :start_over => <Icon name={icons.rotate_ccw}/>
@@ -60,6 +69,12 @@ pub view Toolbar() {
   if @shows_help { <Help/> }
 }
 
+// Then the button mustn't take the focus, which would end a hold by Enter. Nor can it wait for a
+// click, since a second finger makes none.
+fn is_switching_in_hold(command: Command) -> Bool {
+  command == :fast_soup and game.supper.lid.is_down()
+}
+
 fn is_on(command: Command) -> Bool? {
   match command {
     :slow_motion => saved.settings.is_slow
@@ -70,7 +85,12 @@ fn is_on(command: Command) -> Bool? {
 }
 
 view Help() {
-  <dialog.Dialog class="help" aria-label="How to play" on.close={@shows_help = false}>
+  <dialog.Dialog
+    class="help"
+    aria-label="How to play"
+    on.close={@shows_help = false}
+    on.keydown={if command_for(event) == :fast_soup { run(:fast_soup) }}
+  >
     <h2 tabindex="-1" autofocus>"How to play"</h2>
     <p>"Fill every bowl and keep the library dry, in as few pours as you can."</p>
     <ul>
