@@ -55,7 +55,7 @@ body { margin: 0; background: var(--panel); }
 h1 {
   margin: 0 auto 0 0;
   color: var(--soup);
-  font-size: 1.5rem;
+  font-size: clamp(1.25rem, 1.9vw, 1.5rem);
   white-space: nowrap;
 }
 

@@ -91,6 +91,36 @@ fn all_tabs_are_in_view(tab: BrowserTab, width: Int, height: Int) -> Bool {
   })
 }
 
+fn overlaps(tab: BrowserTab, one: Str, other: Str) -> Bool {
+  (a, b) = (tab.bounding_box(css(one)), tab.bounding_box(css(other)))
+  a.x < b.x + b.width and b.x < a.x + a.width and a.y < b.y + b.height and b.y < a.y + a.height
+}
+
+test "the title and its five buttons are in view with the rest, and nothing overlaps" {
+  set_time_limit(2m)
+  tab = open_game()
+  expect tab.count(css("header > button")) == 5
+  buttons = List.filled_by(5, i => "header > button:nth-of-type({i + 1})")
+  parts: List<Text> = buttons + ["h1", ".week", ".stage", ".gauge", "#hold"]
+  for (width, height) in [(360, 553), (667, 375), (1000, 700)] {
+    tab.resize(width, height)
+    expect all_tabs_are_in_view(tab, width, height) and tower_height(tab) >= 272.0
+    expect not tab.overflows_horizontally(css("header"))
+    for at, part in parts {
+      expect (width, part, is_in_view(tab, part, width, height)) == (width, part, true)
+      expect (width, part, parts[..at].filter(it => overlaps(tab, part, it))) == (width, part, [])
+    }
+  }
+}
+
+test "the buttons are still in view on a screen that's narrower than that" {
+  tab = open_game()
+  for (width, height) in [(320, 520), (568, 320)] {
+    tab.resize(width, height)
+    expect (width, is_in_view(tab, "header > button:last-of-type", width, height)) == (width, true)
+  }
+}
+
 fn scroll_to_foot(tab: BrowserTab) { tab.scroll_by(css(".gauge"), 0.0, 2000.0) }
 
 test "on a small phone, going to a number or starting over brings the game back into view" {

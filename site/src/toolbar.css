@@ -1,4 +1,5 @@
-button.icon { flex: none; width: 2rem; color: var(--dim); }
+/* The buttons close up where the title leaves them too little room. */
+button.icon { flex: 0 1 auto; width: 2rem; min-width: 1.5rem; color: var(--dim); }
 button.icon[aria-pressed="true"] { background: none; color: var(--soup); }
 .help { width: 32rem; font-size: 0.92rem; }
 .help h2 { outline: none; color: var(--gold); }
