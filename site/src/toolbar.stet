@@ -101,11 +101,11 @@ view Help() {
       </li>
       <li>
         <b>"Trickles turn, and surges leap. "</b>
-        "Deeper soup runs faster, and only fast soup clears a gap. Each landing’s golden lip "
+        "Deeper soup runs faster, and only a fast surge clears a gap. Each landing’s golden lip "
         "holds a little back for its lodger’s bowl."
       </li>
       <li>
-        <b>"Fast soup sweeps up slow soup. "</b>
+        <b>"A fast surge sweeps up a slow one. "</b>
         "Chase a trickle with a big pour, and together they go farther than either would alone."
       </li>
       <li>
@@ -124,6 +124,10 @@ view Help() {
       </li>
     </ul>
     <p>"If the timing’s too tight, slow motion halves the speed while you hold the lid."</p>
+    <p>
+      "If the wait’s too long, fast soup triples the speed on the stairs. It costs no stars, and "
+      "leaves you the usual time for a hold or a chase."
+    </p>
     <shortcuts.Sheet commands={commands}/>
     <button class="primary" on.click={@shows_help = false}>"Back to the soup"</button>
   </dialog.Dialog>

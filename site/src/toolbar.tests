@@ -68,3 +68,12 @@ test "the help explains recipes and guests, and can be read to its end on a smal
   tab.click("Back to the soup")
   expect tab.count(css("dialog")) == 0
 }
+
+test "the help lists fast soup and its key" {
+  tab = open_game()
+  tab.resize(360, 553)
+  tab.click("How to play")
+  expect tab.texts(css("dialog dt"))
+    == ["Start over", "Slow motion", "Fast soup", "Sound", "How to play"]
+  expect tab.texts(css("dialog dd")) == ["R", "S", "F", "M", "?"]
+}
