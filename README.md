@@ -165,6 +165,10 @@ take the tower's numbers as given.
 - **A supper has strayed from its recipe** just when the lid has blown off, or the pours aren't the
   recipe's first ones. Otherwise the sizes that come next are the rest of the step. That the gauge
   marks them is only tested.
+- **Fast soup sets the clock to triple speed, and nothing sets it higher.** The switch never slows
+  the clock, and makes no difference to it while the lid is held or off, or for 0.6 seconds after a
+  pour that another could follow. Which trickles are hurried, that the page counts that time and
+  keeps to that speed, and so how long a wait takes, are only tested.
 - **The guest to play** is the lowest number with fewer than two stars, or else 1.
 
 These are **only tested.**
@@ -174,6 +178,8 @@ These are **only tested.**
   examples.
 - The whole game agrees with a slow, plain model of it, on generated suppers. That covers the pace
   of the soup, the lid's timing, and the way down the tower that's drawn for each ladleful.
+- A lone pour ends in the same places with fast soup on or off, and recipes with chases still win.
+  The switch reaches only the clock's speed, and not what a tick does.
 - Leaving earns a star just when there's enough on its way for everyone.
 - Each of the week's nights can be won with a pour to spare. On Thursday and Sunday, no single pour
   reaches the dragon.
@@ -182,10 +188,11 @@ These are **only tested.**
 - What the page shows. Page tests play it by key, pointer and touch, read back its figures and
   lists, sample the canvas's pixels, and measure what's in view on screens of many sizes.
 - What a page test can't reach, which test/real_browser.mjs checks in Chromium: the writing on the
-  canvas, silence when the sound is off or a supper is left, several mouse buttons at once, a window
-  that loses the focus, and canvases that the browser wipes. For the last two it sends the browser's
-  events itself. It also starts all 999 guest nights, and allows each half a second of the
-  processor. When this was written the slowest took 0.09 seconds, on a server and not a phone.
+  canvas, that fast soup moves smoothly, silence when the sound is off or a supper is left, several
+  mouse buttons at once, a window that loses the focus, and canvases that the browser wipes. For the
+  last two it sends the browser's events itself. It also starts all 999 guest nights, and allows
+  each half a second of the processor. When this was written the slowest took 0.09 seconds, on a
+  server and not a phone.
 
 **Nothing checks** how the game sounds, and nobody has listened to it.
 
@@ -200,7 +207,7 @@ empty.
 | rules/weekdays.stet and guests.stet | The nights. The week's are written out, and a guest's is drafted from its number. tasting.stet tries a recipe at every timing. |
 | rules/ways.stet, overtaking.stet, clearing.stet and following.stet | What the claims say about landings, meetings, the stairs clearing and recipes. They never run, and are kept apart from the code that they check. |
 | art/ | The drawing. layout.stet says where things stand, and scene.stet puts them together. |
-| game.stet | The supper in play, and its clock. |
+| game.stet | The supper in play, and its clock. rules/clock.stet says how fast that runs. |
 | app.stet and the rest | The page around the canvas. |
 
 The page uses Stet's look, icons, tabs, dialog, tooltips, shortcuts and data table. The hold on
