@@ -116,8 +116,9 @@ is within the second that the ticket allows.
 ## The rules, and how they're checked
 
 These are **proved,** for every way of playing, and whatever a night's numbers are, so they hold on
-guest nights too. The proofs are about the game in rules/. They stop where the page begins, and they
-take the tower's numbers as given.
+guest nights too. The proofs are about the game in rules/, and take the tower's numbers as given.
+They count time in ticks, which are a fiftieth of a second at the usual speed. That the page passes
+on what you press, keeps time, and shows and saves the game's answers is only tested.
 
 - **No soup appears or vanishes.** It's counted in whole ladlefuls, and each one that the night
   began with is in the pot, on the stairs or at rest. That holds for each pour by itself too. No
@@ -134,42 +135,41 @@ take the tower's numbers as given.
   moat.
 - **Surges that meet are joined, and no others are.** None passes through another, and the slow soup
   stays in front. Joining two gives all the soup of both, at the faster one's speed, and a surge
-  that meets no other keeps its own soup and speed. A deeper surge never settles to a slower pace.
-  That this can carry a trickle farther is only tested.
-- **The lid always rattles before it blows off.** A tick can take the lid off only after at least a
-  second of unbroken rattling on the game's clock, and nothing but a tick can take it off. Soup
-  reaches the rafters only then, and it's just the froth that was under the lid. That the page shows
-  the rattle for a real second, even if it stalls, is only tested.
+  that meets no other runs as it would alone. A deeper surge never settles to a slower pace. That a
+  chase can carry a trickle farther is only tested.
+- **The lid always rattles before it blows off.** It comes off only after at least a second of
+  unbroken rattling, counted in ticks. Soup reaches the rafters only then, and it's just the froth
+  that was under the lid.
 - **Holding builds froth, and letting go pours it.** A resting lid can be held whenever there's soup
   in the pot and a bowl to fill. The froth never shrinks during a hold, and no pour is empty or more
-  than the lid can hold. How fast it builds is only tested.
+  than the lid can hold. That it grows, and how fast, are only tested.
 - **The game never gives up too soon.** While there's soup in the pot, it says that there isn't
   enough left only if no way of playing could fill every bowl. It may not say so as soon as that's
   true, since it counts all the soup on the stairs as still of use.
-- **A column with a dot for the library is always red.** The rest of the gauge is only tested.
+- **A gauge column with a dot for the library is always red.** That the dots are right, and that a
+  column which isn't red is safe, are only tested.
 - **The stairs always clear,** and every forecast comes to an end. No press, release, tick or
-  forecast can panic. How soon the stairs clear is only tested, against a limit of 15 seconds.
+  forecast can crash. How soon the stairs clear is only tested, against a limit of 15 seconds.
 - **A supper is over** just when the lid is resting, the stairs are clear, and every bowl is full or
   the pot is empty. Its account has each ladleful under the place where it ended, both in the totals
   and for each pour, and the totals add up to the pot that the night began with.
-- **Each star is given just when it's earned,** and a lid that blows off counts against par. Noting
-  a result keeps the night's best, and changes no other night's. That the page notes the right
-  result when a supper ends or is left, and that the browser keeps it, are only tested.
+- **Each star is given just when it's earned,** and a lid that blows off counts against par. A new
+  result never lowers the night's best, or changes another night's.
 - **Leaving never earns more or fewer stars than waiting would,** once any hold is called off. It
   never adds a pour to the count against par, or takes one away.
-- **A recipe that passes its tasting always wins.** However it's timed, each of its sizes can be
-  had, and the supper ends with three stars after just its pours. A guest night's recipe is
-  **checked on every call,** with pauses of up to 0.6 seconds, and a night that fails is drafted
-  again. That each number gets a night in the end, and that the week's recipes pass, are only
-  tested.
-- **A supper has strayed from its recipe** just when the lid has blown off, or the pours aren't the
-  recipe's first ones. Otherwise the sizes that come next are the rest of the step. That the gauge
-  marks them is only tested.
-- **Fast soup sets the clock to triple speed, and nothing sets it higher.** The switch never slows
-  the clock, and makes no difference to it while the lid is held or off, or for 0.6 seconds after a
-  pour that another could follow. Which trickles are hurried, that the page counts that time and
-  keeps to that speed, and so how long a wait takes, are only tested.
-- **The guest to play** is the lowest number with fewer than two stars, or else 1.
+- **A guest night's recipe earns three stars,** after just its pours, whenever you let go within
+  each size's time. Each step has to begin with the stairs clear, and a chase may pause for up to
+  0.6 seconds. This is **checked on every call:** the game tries all those timings as it makes the
+  night, and makes another if one loses. What's proved is that the check misses none. That each
+  number gets a night in the end is only tested. So are the week's recipes, and Thursday's can lose,
+  as Limits says.
+- **You've left the recipe** just when the lid has blown off, or your pours aren't the recipe's
+  first ones. Until then, the sizes to pour next are the rest of the step.
+- **Fast soup runs at triple speed while you wait, and the game never runs faster.** The switch
+  never slows it, and makes no difference while the lid is held or blown off, or for 0.6 seconds
+  after a pour that another could follow. Which last trickles are hurried, and how long a wait
+  takes, are only tested.
+- **The Guests tab opens** the lowest number with fewer than two stars, or else 1.
 
 These are **only tested.**
 
