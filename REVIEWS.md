@@ -67,3 +67,74 @@ README.md names the first four as limits. I saw each one.
 - **On a phone that's on its side, the big button can be mostly out of view.** On a touch screen of
   667 by 331, Monday opens with 8 of its 56 pixels showing. Nothing promises that this size fits,
   and the tower can still be held.
+
+## 2027-01-09, a second look, at 0cd458f
+
+Two more bugs, and neither loses soup or stars. The code hasn't changed since the review above, so
+its two are still open.
+
+### What I tried
+
+All of it was on the built page in Chromium. Touch, the pen, high contrast and the slow processor
+were emulated.
+
+- The gauge's tooltips, high contrast, larger text, zoom, Caps Lock and a Cyrillic keyboard.
+- 40 random guest suppers, comparing the tower's forecast with what then reached the bowls and the
+  library, and each followed pour's counts with its size. All 604 sums agreed.
+- An account of 90 pours, by wheel and by Tab. Every row could be reached.
+- A press with 30 quick trickles poured before it. That took 0.07 seconds, or 0.26 on a processor
+  four times slower.
+- Closing the help from outside it, a finger that's down as the supper ends, a second finger that
+  slips, turning the phone during a hold, a pen, and dragging with the page's text selected.
+- Back and Forward between guest nights, and sound that's missing, interrupted or won't resume.
+- The gaps that README.md names and the review above didn't list.
+
+### Bugs
+
+**1. The gauge's tooltip covers the big button, and a hold that begins there is lost.**
+
+- Input: with a mouse, on Monday, rest on the gauge's column 12 until its tooltip shows. Move
+  straight down to 20 pixels below the big button's top edge, and hold for 1.3 seconds.
+- Right: the lid is held, and 7 is poured. README.md and the page both say to hold that button, and
+  reading a column and then pressing is the usual way to play.
+- Seen: the tooltip stays over the button's top 28 pixels of 56, and over part of its words. No
+  froth builds and nothing is poured. A second press works. It happened in eight tries out of
+  eight, from 10 to 26 pixels down, at 1280 by 720 and 1920 by 970. Three to five columns have so
+  tall a tooltip on each of the four nights that I measured, and the rest cover 9 pixels.
+
+**2. In high contrast, unplayed nights show three stars, and most of the gauge's dots vanish.**
+
+- Input: open the page with forced colors, as Windows' contrast themes do. In Chromium's developer
+  tools, that's "Emulate CSS media feature forced-colors: active". Light and dark both show it.
+- Right: a night that has earned nothing doesn't look won. The gauge has a dot for each ladleful,
+  as README.md says.
+- Seen: on a first visit, Tuesday to Sunday each show three solid stars, in the text's full color.
+  Once Monday has earned one, it shows one bright star and two dim ones, and so looks like the worst
+  night of the week. The gauge shows only the moat's dots, so Monday's columns 1 to 7 are empty.
+  The library's dots and the red columns are gone too, though the warning triangles stay.
+
+### For the owner to decide
+
+README.md names the first three as gaps or limits. I saw each one.
+
+- **The recipe's marks lead a player who doesn't wait into a lost supper.** With a second between
+  steps, all seven of the week's recipes still earn three stars, which teaches that waiting isn't
+  needed. The same pace left a bowl short on 34 of guest nights 1 to 60, and on 20 of those no pour
+  was red. On guest night 1, the owl gets 3 of 4 and the mouse 3 of 5. The recipe does say to let
+  the stairs clear, but it marks each next size at once, and ends with "That's every step."
+- **The game can go on asking for a hold when the supper can't be won.** On Thursday, pour 10, 10,
+  10, 6 and 10. The dragon wants all of the 10 that are left, but the lips on its way always hold
+  some back. The advice is still "Hold this button, the tower or the space bar."
+- **One bad number in the saved record hides every night's stars.** I gave Friday 4 by hand, and
+  three other nights' stars went too. The next win replaced the record. The old text was kept in
+  storage as `record.unread`, but the page says nothing of either.
+- **A double click on "Back to the soup" pours a ladleful, which counts against par.** The second
+  press lands on whatever holds the lid behind the help. That happened at all four sizes that I
+  tried, by mouse or by touch. So does a double tap on "Cook it again" or "On to Tuesday", at 360
+  by 553 and 375 by 553.
+- **On a phone, following a pour changes a tower that's out of view.** At 390 by 664, win guest
+  night 42 by its recipe. None of the tower is on the screen while any of pours 4 to 9 can be
+  tapped, so the player has to scroll up to see each one, and down again for the next.
+- **A click that has no press and release does nothing on the big button.** Voice control and
+  screen readers can send that kind, though I only sent one from a script. And on a Cyrillic
+  layout, the F key doesn't switch fast soup.
