@@ -1,7 +1,7 @@
 import test_tabs { BrowserTab, css, wait }
 import ./player {
-  choose, figures, follow_recipe, let_stairs_clear, marks, open_game, pour, recipe_steps, serve,
-  week_of_stars,
+  choose, figures, follow_recipe, let_stairs_clear, marks, open_game, orders, pour, recipe_steps,
+  serve, time_for, week_of_stars,
 }
 
 with test_tabs
@@ -95,4 +95,92 @@ test "a mark leaves a red column's warning in view" {
   sign = tab.bounding_box(css(".marked.unsafe svg"))
   expect sign.y + sign.height < tab.bounding_box(css(".marked.unsafe .size")).y
   expect tab.bounding_box(css(".marked.unsafe .tag")).y > sign.y + sign.height
+}
+
+const too_soon = "A step came too soon, so the recipe may not win."
+
+fn says_too_soon(tab: BrowserTab) -> Bool { tab.has_text(css(".recipe"), too_soon) }
+
+test "the next size says to wait until the stairs clear, and a player who does so wins" {
+  set_time_limit(3m)
+  tab = open_game(address: "/?guest=1")
+  tab.click("Show the recipe")
+  expect marks(tab) == ["5 next"]
+  pour(tab, 5)
+  wait(1s)
+  expect marks(tab) == ["3 wait"]
+  wait(6.7s)
+  expect marks(tab) == ["3 wait"]
+  wait(400ms)
+  for size in [3, 7, 10] {
+    expect marks(tab) == ["{size} next"]
+    pour(tab, size)
+    expect not says_too_soon(tab)
+    let_stairs_clear(tab)
+  }
+
+  expect week_of_stars(tab)[7] == "Guests, 3 stars" and not says_too_soon(tab)
+  expect tab.texts(css(".totals li")) == ["Bowls 25", "Still in the pot 9"]
+}
+
+test "the recipe says that a step came too soon, even if it was hidden, until the supper is left" {
+  set_time_limit(2m)
+  tab = open_game(address: "/?guest=1")
+  pour(tab, 5)
+  wait(1s)
+  pour(tab, 3)
+  tab.click("Show the recipe")
+  expect (says_too_soon(tab), marks(tab)) == (true, ["7 wait"])
+  for size in [7, 10] {
+    wait(1s)
+    pour(tab, size)
+  }
+
+  let_stairs_clear(tab)
+  expect orders(tab).has("Owl 3/4") and orders(tab).has("Mouse 3/5")
+  expect guidance_shown(tab) == ["That’s every step. {too_soon}"]
+  tab.press("r")
+  expect (says_too_soon(tab), marks(tab)) == (false, ["5 next"])
+}
+
+test "pouring early costs no stars in itself" {
+  set_time_limit(2m)
+  tab = open_game()
+  tab.click("Show the recipe")
+  for size in [7, 6, 5] {
+    pour(tab, size)
+    wait(1s)
+  }
+
+  let_stairs_clear(tab)
+  expect week_of_stars(tab)[0] == "Monday, 3 stars" and says_too_soon(tab)
+}
+
+test "a chase's first size waits for the stairs, and its second doesn't" {
+  set_time_limit(2m)
+  tab = open_game()
+  choose(tab, :thursday)
+  tab.click("Show the recipe")
+  pour(tab, 9)
+  expect marks(tab) == ["3 wait", "10 2nd"]
+  let_stairs_clear(tab)
+  expect marks(tab) == ["3 1st", "10 2nd"]
+  pour(tab, 3)
+  expect marks(tab) == ["10 2nd"]
+  pour(tab, 10)
+  expect (says_too_soon(tab), marks(tab)) == (false, ["3 wait", "10 2nd"])
+}
+
+test "the mark changes during a hold, and a pour that's let go after that isn't too soon" {
+  set_time_limit(2m)
+  tab = open_game(address: "/?guest=1")
+  tab.click("Show the recipe")
+  pour(tab, 5)
+  wait(7.6s)
+  tab.key_down("space")
+  expect marks(tab) == ["3 wait"]
+  wait(time_for(3))
+  expect marks(tab) == ["3 next"] and tab.is_visible("Let go to pour 3")
+  tab.key_up("space")
+  expect (says_too_soon(tab), marks(tab)) == (false, ["7 wait"])
 }
