@@ -1,29 +1,13 @@
 // Tonight's recipe, for a player who asks for it.
 import icons { Icon }
 import ./game
+import ./rules/marks { Mark }
 import ./rules/recipe { Progress, Step }
 
 live progress = recipe.progress(game.supper)
 
-pub table Mark | tag: Str | meaning: Str {
-  next         | "next"   | "next in the recipe"
-  leader       | "1st"    | "first in the recipe’s chase"
-  chaser       | "2nd"    | "second in the recipe’s chase"
-}
-
 // The sizes that the gauge marks.
-pub live marks: Map<Size, Mark> = if game.shows_recipe and @progress is :on_step(at, sizes) {
-  marks_for(game.supper.night().recipe[at], sizes)
-} else {
-  Map()
-}
-
-fn marks_for(step: Step, still_to_pour: [Size]) -> Map<Size, Mark> {
-  Map.of(still_to_pour, size => match step {
-    :pour(_) => (size, Mark.next)
-    :chase(first, _) => (size, if size == first { Mark.leader } else { Mark.chaser })
-  })
-}
+pub live marked: Map<Size, Mark> = if game.shows_recipe { marks.marks(game.supper) } else { Map() }
 
 fn toggle() {
   game.toggle_recipe()

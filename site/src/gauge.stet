@@ -2,10 +2,11 @@
 // of the place where that would end up.
 import icons { Icon }
 import ./art/colors { library_color, moat_color, place_color }
-import ./cookbook { Mark }
+import ./cookbook
 import ./game
 import ./rules/forecast { Prospect }
 import ./rules/lid { first_rattling_size }
+import ./rules/marks { Mark }
 import ./words
 
 pub view Gauge() {
@@ -39,7 +40,7 @@ pub view Gauge() {
           prospect={@prospects.first_where(it => it.size == size)}
           froth={game.supper.froth()}
           rattles={size >= first_rattling_size(@limit)}
-          mark={cookbook.marks.get(size)}
+          mark={cookbook.marked.get(size)}
         />
       }
     </ol>
