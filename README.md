@@ -84,8 +84,13 @@ is within the second that the ticket allows.
   hidden again on another night or a reload.
 - **While it's shown,** and the pours so far have had its sizes, the gauge marks the next size, or
   both sizes of a chase in order. A mark never hides a red warning. After any other pour, or a blown
-  lid, the marks go and the recipe says to start over. The marks go by sizes alone, so they don't
-  notice a step that was begun too soon.
+  lid, the marks go and the recipe says to start over.
+- **A step's first size is marked "wait"** while there's soup on the stairs, and "next" or "1st" as
+  soon as they clear, even during a hold. A chase's second size is always "2nd". It's letting go
+  that has to wait, so the lid may be pressed sooner.
+- **If a step's first pour is let go with soup on the stairs,** the recipe says that a step came too
+  soon, so it may not win. It says so for the rest of that supper, even if it was hidden then,
+  unless you leave the recipe. The marks go on, and pouring early costs no stars in itself.
 
 ### Where the brief was silent
 
@@ -164,7 +169,12 @@ on what you press, keeps time, and shows and saves the game's answers is only te
   number gets a night in the end is only tested. So are the week's recipes, and Thursday's can lose,
   as Limits says.
 - **You've left the recipe** just when the lid has blown off, or your pours aren't the recipe's
-  first ones. Until then, the sizes to pour next are the rest of the step.
+  first ones. Until then, the sizes that are marked are the rest of the step.
+- **No size is marked "next" or "1st" while there's soup on the stairs.** Just then, a step's first
+  size is marked "wait", and no other size ever is. Pouring the size that's due brings the warning
+  that a step came too soon just if it was marked "wait", and doesn't take an earlier one away.
+  Which of "next", "1st" and "2nd" a size gets, and that the warning lasts between pours, are only
+  tested.
 - **Fast soup runs at triple speed while you wait, and the game never runs faster.** The switch
   never slows it, and makes no difference while the lid is held or blown off, or for 0.6 seconds
   after a pour that another could follow. Which last trickles are hurried, and how long a wait
@@ -176,6 +186,8 @@ These are **only tested.**
 - Everything else that a guest night and its recipe have to be. The tests play all 999, and keep a
   fingerprint of them so that no change gives a number another night. The stories are tested on
   examples.
+- A player who goes by the marks alone earns three stars, even by pressing the lid before the stairs
+  have cleared. That's tried on generated nights and paces.
 - The whole game agrees with a slow, plain model of it, on generated suppers. That covers the pace
   of the soup, the lid's timing, and the way down the tower that's drawn for each ladleful.
 - A lone pour ends in the same places with fast soup on or off, and recipes with chases still win.
@@ -204,7 +216,7 @@ empty.
 | In site/src | |
 |-|-|
 | rules/ | The game, with no vars or views. Start at supper.stet. The claims are all here. |
-| rules/weekdays.stet and guests.stet | The nights. The week's are written out, and a guest's is drafted from its number. tasting.stet tries a recipe at every timing. |
+| rules/weekdays.stet and guests.stet | The nights. The week's are written out, and a guest's is drafted from its number. tasting.stet tries a recipe at every timing, and marks.stet says how the gauge marks it. |
 | rules/ways.stet, overtaking.stet, clearing.stet and following.stet | What the claims say about landings, meetings, the stairs clearing and recipes. They never run, and are kept apart from the code that they check. |
 | art/ | The drawing. layout.stet says where things stand, and scene.stet puts them together. |
 | game.stet | The supper in play, and its clock. rules/clock.stet says how fast that runs. |

@@ -21,4 +21,4 @@ li {
 li::marker { color: var(--dim); font-size: 0.7rem; font-weight: 400; }
 [aria-current] { box-shadow: inset 0 0 0 2px var(--gold); }
 p { margin: 0; color: var(--dim); font-size: 0.85rem; }
-.strayed { color: var(--gold); }
+.strayed, b { color: var(--gold); font-weight: inherit; }

@@ -5,6 +5,7 @@ import ./rules/marks { Mark }
 import ./rules/recipe { Progress, Step }
 
 live progress = recipe.progress(game.supper)
+live is_too_soon = recipe.has_step_too_soon(game.supper)
 
 // The sizes that the gauge marks.
 pub live marked: Map<Size, Mark> = if game.shows_recipe { marks.marks(game.supper) } else { Map() }
@@ -30,7 +31,10 @@ pub view Recipe() {
           </li>
         }
       </ol>
-      <p role="status" class.strayed={@progress == :strayed}>{guidance(steps, @progress)}</p>
+      <p role="status" class.strayed={@progress == :strayed}>
+        if @is_too_soon { <b>"A step came too soon, so the recipe may not win. "</b> }
+        {guidance(steps, @progress)}
+      </p>
     }
   </section>
 }

@@ -15,7 +15,7 @@ test "the recipe's marks follow the pours, go at a wrong one, and return on star
   expect recipe_steps(tab) == ["Pour 7", "Pour 6", "Pour 5"]
   expect marks(tab) == ["7 next"]
   pour(tab, 7)
-  expect marks(tab) == ["6 next"]
+  expect marks(tab) == ["6 wait"]
   expect tab.texts(css(".recipe [aria-current]")) == ["Pour 6"]
   expect guidance_shown(tab) == ["Let the stairs clear before each step."]
 
@@ -34,7 +34,9 @@ test "asking in the middle of a supper leaves it alone, and hiding the recipe hi
   tab = open_game()
   pour(tab, 7)
   tab.click("Show the recipe")
-  expect (figures(tab), marks(tab)) == (["29", "1 / par 4", "Dry"], ["6 next"])
+  expect (figures(tab), marks(tab)) == (["29", "1 / par 4", "Dry"], ["6 wait"])
+  expect tab.name_of(css(".gauge .marked")).starts_with("Pour 6 (wait for the stairs to clear): ")
+  let_stairs_clear(tab)
   expect tab.name_of(css(".gauge .marked")).starts_with("Pour 6 (next in the recipe): Cat 2")
   tab.click("Hide the recipe")
   expect (recipe_steps(tab), marks(tab)) == ([], [])
@@ -46,7 +48,7 @@ test "both sizes of a chase are marked in order, and a blown lid isn't taken for
   tab.click("Show the recipe")
   expect recipe_steps(tab) == ["Pour 9", "3 chased by 10", "3 chased by 10"]
   pour(tab, 9)
-  expect marks(tab) == ["3 1st", "10 2nd"]
+  expect marks(tab) == ["3 wait", "10 2nd"]
   pour(tab, 3)
   expect marks(tab) == ["10 2nd"]
 
@@ -138,7 +140,7 @@ test "the recipe says that a step came too soon, even if it was hidden, until th
 
   let_stairs_clear(tab)
   expect orders(tab).has("Owl 3/4") and orders(tab).has("Mouse 3/5")
-  expect guidance_shown(tab) == ["That’s every step. {too_soon}"]
+  expect guidance_shown(tab) == ["{too_soon} That’s every step."]
   tab.press("r")
   expect (says_too_soon(tab), marks(tab)) == (false, ["5 next"])
 }

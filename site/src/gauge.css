@@ -109,6 +109,9 @@ li {
   line-height: 0.65rem;
 }
 
+.waiting .size { outline: 2px dotted var(--dim); }
+.waiting .tag { background: var(--edge); color: var(--cream); }
+
 @media (orientation: portrait), (max-height: 32rem) {
   .gauge { --dot: 4px; padding: 0.4rem; }
   .dot { width: 11px; }

@@ -55,6 +55,7 @@ view Column(size: Size, prospect: Prospect?, froth: Size, rattles: Bool, mark: M
     class.unsafe={@wets_library}
     class.rattles={rattles}
     class.marked={mark is not none}
+    class.waiting={mark == :wait}
     aria-current={if size == froth { some("true") } else { none }}
     aria-label={describe(size, prospect, mark)}
     data-tip={describe(size, prospect, mark)}

@@ -114,8 +114,8 @@ view Help() {
       </li>
       <li>
         <b>"Stuck? Show the recipe. "</b>
-        "It costs no stars, and the gauge marks what to pour next. Start from a full pot, and let "
-        "the stairs clear before each step. In a chase, hold again within half a second."
+        "It costs no stars, and the gauge marks what to pour next. Start from a full pot, and don’t "
+        "let go while the mark says “wait”. In a chase, hold again within half a second."
       </li>
       <li>
         <b>"There are 999 guest nights. "</b>

@@ -1,6 +1,7 @@
 import ./guests
 import ./night { GuestNumber, Night }
 import ./playing { is_won_by_recipe, let_settle, pass }
+import ./recipe
 import ./weekdays { Day }
 
 type Lateness = Int where 0 <= it <= 9
@@ -35,5 +36,6 @@ test "a player who goes by the marks alone earns three stars, at any pace" (
   habits: [Habit; 9],
 ) {
   night = each(day.night(), guests.night_for(guest))
-  expect is_won_by_recipe(obey_marks(night, habits))
+  supper = obey_marks(night, habits)
+  expect is_won_by_recipe(supper) and not recipe.has_step_too_soon(supper)
 }

@@ -16,6 +16,10 @@ pub fn Step.sizes(self) -> List<Size> {
 // The size of each pour, in order.
 pub fn sizes_in(steps: [Step]) -> List<Size> { steps.flat_map(step => step.sizes()) }
 
+pub fn pours_in(steps: [Step]) -> Int {
+  steps.sum(step => if step is :pour(_) { 1 } else { 2 })
+}
+
 // `on_step` has the step's position in the recipe, and those of its sizes that are still to pour.
 pub type Progress = on_step(Int, List<Size>) | finished | strayed
 
@@ -38,6 +42,12 @@ pub fn progress(supper: Supper) -> Progress {
       and poured.size >= sizes_in(supper.night().recipe[..at]).size
   }
 
+  // So the count of pours falls within that step.
+  claim if result is :on_step(at, sizes) {
+    poured.size + sizes.size == pours_in(supper.night().recipe[..at + 1])
+      and poured.size >= pours_in(supper.night().recipe[..at])
+  }
+
   (steps, pours) = (supper.night().recipe, supper.stairway.pours)
   if supper.stairway.amount_at(:rafters) > 0 or not sizes_in(steps).starts_with(pours) {
     return :strayed
@@ -49,4 +59,22 @@ pub fn progress(supper: Supper) -> Progress {
   }
 
   :finished
+}
+
+// Whether a step's first pour was let go with soup still on the stairs, by a player who hasn't left
+// the recipe.
+pub fn has_step_too_soon(supper: Supper) -> Bool {
+  progress(supper) != :strayed
+    and supper.early_pours.any(pour => begins_step(supper.night().recipe, pour))
+}
+
+// Whether the pour that has this number is the first of a step.
+pub fn begins_step(steps: [Step], pour: Int) -> Bool {
+  claim result == any at in 0..steps.size { pours_in(steps[..at]) == pour }
+
+  for at in 0..steps.size {
+    if pours_in(steps[..at]) == pour { return true }
+  }
+
+  false
 }

@@ -19,3 +19,19 @@ test "a blown lid strays from the recipe, even if its froth was the size that's 
   blow_off(edit supper)
   expect (supper.stairway.pours, progress(supper)) == ([9, 3, 10], :strayed)
 }
+
+fn is_too_soon_on_thursday(groups: List<List<Size>>) -> Bool {
+  has_step_too_soon(played(thursday, groups))
+}
+
+// The stairs clear after each group, and not within one.
+test is_too_soon_on_thursday {
+  []                       => false
+  [[9], [3, 10], [3, 10]]  => false
+  [[9], [3], [10]]         => false
+  [[9, 3]]                 => true
+  [[9, 3, 10], [3, 10]]    => true
+  [[9], [3, 10, 3], [10]]  => true
+  [[9, 3], [9]]            => false
+  [[9, 3, 10], [3, 10, 1]] => false
+}
