@@ -1,6 +1,6 @@
 import test_tabs { BrowserTab, css, open_tab, role, wait }
 import ./rules/weekdays { Day }
-import ./player { choose, go_to_guest, marks, open_game, pour, serve }
+import ./player { choose, go_to_guest, marks, open_game, open_on_touch_screen, pour, serve }
 
 with test_tabs
 
@@ -110,6 +110,42 @@ test "the title and its five buttons are in view with the rest, and nothing over
       expect (width, part, is_in_view(tab, part, width, height)) == (width, part, true)
       expect (width, part, parts[..at].filter(it => overlaps(tab, part, it))) == (width, part, [])
     }
+  }
+}
+
+// What's wrong with the parts that an upright screen has to show together.
+fn layout_faults(tab: BrowserTab, width: Int, height: Int) -> List<Text> {
+  boxes = tab.bounding_boxes(css("h1, header > button, [role=tab], .stage, .gauge, #hold"))
+  expect boxes.size == 17
+
+  var faults = List<Text>()
+  for at, box in boxes {
+    if not (0.0 <= box.x <= F64(width) - box.width and 0.0 <= box.y <= F64(height) - box.height) {
+      faults.push("part {at} is cut off")
+    }
+
+    if boxes[..at].any(it => it.overlaps(box)) { faults.push("part {at} overlaps another") }
+  }
+
+  if tower_height(tab) < 272.0 { faults.push("the tower is too small") }
+  faults
+}
+
+test "a touch screen shows every part, after starting over and with the recipe shown too" {
+  set_time_limit(5m)
+  night = each("Monday", "Thursday", "guest")
+  tab = open_on_touch_screen(address: if night == "guest" { "/?guest=999" } else { "/" })
+  if night == "Thursday" { choose(tab, :thursday) }
+  for (width, height) in [(360, 553), (375, 553), (360, 664), (375, 667), (360, 740), (390, 800)] {
+    tab.resize(width, height)
+    expect (width, height, layout_faults(tab, width, height)) == (width, height, [])
+    tab.tap("Start over")
+    expect (width, height, layout_faults(tab, width, height)) == (width, height, [])
+    tab.tap("Show the recipe")
+    tab.scroll_by(css(".gauge"), 0.0, -2000.0)
+    expect (width, height, layout_faults(tab, width, height)) == (width, height, [])
+    tab.tap("Hide the recipe")
+    tab.tap("Start over")
   }
 }
 

@@ -1,10 +1,18 @@
 // Helpers for the tests that play in a browser tab.
-import test_tabs { BrowserTab, TestColor, becomes_true, css, open_tab, wait }
+import test_tabs { BrowserTab, TestColor, becomes_true, css, open_blank_tab, open_tab, wait }
 import ./art/point { Point }
 import ./rules/weekdays { Day }
 
 pub fn open_game(address: Str = "/") -> BrowserTab {
   tab = open_tab(address)
+  tab.set_frame_rate(20)
+  tab
+}
+
+pub fn open_on_touch_screen(address: Str = "/") -> BrowserTab {
+  tab = open_blank_tab()
+  tab.add_touch_screen()
+  tab.visit(address)
   tab.set_frame_rate(20)
   tab
 }
