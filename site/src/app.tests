@@ -1,6 +1,9 @@
+import random
 import test_tabs { BrowserTab, css, open_tab, role, wait }
 import ./rules/weekdays { Day }
-import ./player { choose, go_to_guest, marks, open_game, open_on_touch_screen, pour, serve }
+import ./player {
+  choose, choose_guests, go_to_guest, marks, open_game, open_on_touch_screen, pour, serve,
+}
 
 with test_tabs
 
@@ -146,6 +149,37 @@ test "a touch screen shows every part, after starting over and with the recipe s
     expect (width, height, layout_faults(tab, width, height)) == (width, height, [])
     tab.tap("Hide the recipe")
     tab.tap("Start over")
+  }
+}
+
+// Half of the heights are on one side or the other of where the layout changes.
+test "so does any upright screen from 360 by 553, on any night, with a finger or a mouse" {
+  set_time_limit(5m)
+  has_touch = each(true, false)
+  tab = if has_touch { open_on_touch_screen() } else { open_game() }
+  var rng = random.new(1)
+  for round in 0..14 {
+    if Day.all.get(round) is some(day) {
+      choose(tab, day)
+    } else {
+      choose_guests(tab)
+      go_to_guest(tab, "{1 + rng.below(999)}")
+    }
+
+    if round % 2 == 0 { tab.click("Show the recipe") }
+    tab.press("r")
+    for height in [
+      553,
+      663,
+      664,
+      553 + rng.below(150),
+      553 + rng.below(400),
+      553 + rng.below(900),
+    ] {
+      width = if rng.below(2) == 0 { 360 } else { 360 + rng.below(height - 359) }
+      tab.resize(width, height)
+      expect (round, width, height, layout_faults(tab, width, height)) == (round, width, height, [])
+    }
   }
 }
 
