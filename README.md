@@ -38,10 +38,11 @@ is within the second that the ticket allows.
   waiting for the stairs to clear would have. Soup that's on them counts where it would land, in the
   library too. A hold is called off, so it pours nothing and doesn't count against par. The new
   supper starts with no splash or sound from the old one.
-- **On an upright screen** of at least 360 by 553 pixels, the tower, the gauge and the big button
-  are in view together. If it's under 664 high, the night's story is at the foot of the page. The
-  recipe and a guest night's number may have to be scrolled to, and starting any supper brings those
-  three back into view. Smaller screens may have to be scrolled.
+- **On an upright screen** of at least 360 by 553 pixels, touch or not, the title, its five buttons,
+  the tabs, the tower, the gauge and the big button are wholly in view together. If it's under 664
+  high, the night's story is at the foot of the page. The recipe and a guest night's number may have
+  to be scrolled to, and starting any supper brings the rest back into view. Smaller screens may
+  have to be scrolled.
 - R starts over, S halves the speed while you hold the lid, F switches fast soup, M switches the
   sound, and ? shows help.
 
@@ -198,7 +199,8 @@ These are **only tested.**
 - The forecast on the tower is what happens. During a hold, no size that the gauge shows as safe
   adds to the library's soup or puts any of its own there, whenever it's let go.
 - What the page shows. Page tests play it by key, pointer and touch, read back its figures and
-  lists, sample the canvas's pixels, and measure what's in view on screens of many sizes.
+  lists, sample the canvas's pixels, and measure what's in view on screens of many sizes, with and
+  without touch.
 - What a page test can't reach, which test/real_browser.mjs checks in Chromium: the writing on the
   canvas, that fast soup moves smoothly, silence when the sound is off or a supper is left, several
   mouse buttons at once, a window that loses the focus, and canvases that the browser wipes. For the

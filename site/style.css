@@ -103,6 +103,11 @@ h1 {
 
   .game > header { padding-block: 0.3rem; }
   h1 { font-size: 1.25rem; }
+
+  /* The look makes these taller on a touch screen, which the tower leaves no room for. */
+  .game > header > button { min-height: 2rem; }
+  .week [role="tab"] { min-height: 2.375rem; }
+
   .stage { height: clamp(17rem, 100svh - 24.5rem, 106vw); margin-top: 0.5rem; }
   .desk { gap: 0.6rem; margin-top: 0.4rem; overflow: visible; }
 
