@@ -1,5 +1,5 @@
-import test_tabs { BrowserTab, css, wait }
-import ./player { choose, open_game, pour, time_for }
+import test_tabs { BrowserTab, css, role, wait }
+import ./player { choose, figures, open_game, pour, time_for }
 
 with test_tabs
 
@@ -68,4 +68,26 @@ test "starting over between holds gives the gauge its empty bowls and full pot b
   expect column(tab, 12) == "Pour 12: not to be had"
   tab.press("r")
   expect column(tab, 12) == "Pour 12: Cat 2, Library 5, Moat 5. It could wet the library!"
+}
+
+test "a column's tooltip leaves the big button clear, and a hold straight below it pours" {
+  set_time_limit(2m)
+  (width, height) = each((1280, 720), (1920, 970))
+  tab = open_game()
+  tab.resize(width, height)
+  for (size, depth) in [(12, 20.0), (7, 5.0)] {
+    target = css(".gauge li:nth-child({size})")
+    tab.hover(target)
+    wait(500ms)
+    expect tab.texts(role(:tooltip)) == [column(tab, size)]
+    (above, button) = (tab.bounding_box(target), tab.bounding_box(css("#hold")))
+    expect not tab.bounding_box(role(:tooltip)).overlaps(button)
+
+    tab.point_at(css("#hold"), above.x + above.width / 2.0 - button.x, depth)
+    tab.pointer_down()
+    wait(1.3s)
+    tab.pointer_up()
+    expect figures(tab) == ["29", "1 / par 4", "Dry"]
+    tab.press("r")
+  }
 }
