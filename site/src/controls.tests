@@ -1,4 +1,4 @@
-import test_tabs { css, wait }
+import test_tabs { BrowserTab, css, role, wait }
 import ./player { figures, open_game, pour, time_for }
 
 with test_tabs
@@ -204,4 +204,58 @@ test "however slowly the frames come, at least ten of them show the rattle" {
   }
 
   expect tab.is_visible("The lid blew off!") and rattling >= 10
+}
+
+// Presses where the tooltip covers the tower, if it does, and returns whether it did.
+fn expect_hold_through_tooltip(tab: BrowserTab) -> Bool {
+  (tip, tower) = (tab.bounding_box(role(:tooltip)), tab.bounding_box(css(".stage")))
+  expect not tip.overlaps(tab.bounding_box(css("#hold")))
+
+  left = max(tip.x, tower.x) + 1.0
+  top = max(tip.y, tower.y) + 1.0
+  if left >= min(tip.x + tip.width, tower.x + tower.width) { return false }
+  if top >= min(tip.y + tip.height, tower.y + tower.height) { return false }
+  tab.point_at(css(".stage"), left - tower.x, top - tower.y)
+  tab.pointer_down()
+  expect tab.is_visible("Let go to pour 1")
+
+  // This calls the hold off.
+  tab.hide()
+  tab.show()
+  tab.pointer_up()
+  true
+}
+
+// A tooltip changes sides if it has no room, so some of these scroll the gauge to the very top.
+test "on any screen, no tooltip covers the big button or keeps a press from the tower" {
+  set_time_limit(5m)
+  tab = open_game(address: "/?guest=10")
+  tab.set_frame_rate(5)
+  tab.click("Show the recipe")
+  var presses = 0
+  for (width, height, scrolled) in [
+    (1280, 720, 0.0), (844, 390, 0.0), (568, 320, 60.0), (360, 553, 0.0), (360, 553, 345.0),
+  ] {
+    tab.resize(width, height)
+    tab.press("r")
+    tab.scroll_by(css(".gauge"), 0.0, scrolled)
+    for words in tips(tab) {
+      target = css("[data-tip=\"{words}\"]")
+      box = tab.bounding_box(target)
+      if box.y + box.height < 10.0 { continue }
+      tab.point_at(target, box.width / 2.0, box.height - 8.0)
+      wait(400ms)
+      expect tab.has_text(role(:tooltip), words)
+      if expect_hold_through_tooltip(tab) { presses += 1 }
+    }
+  }
+
+  expect presses > 0
+}
+
+fn tips(tab: BrowserTab) -> List<Text> {
+  buttons = List.filled_by(5, i => "header > button:nth-of-type({i + 1})")
+  columns = List.filled_by(tab.count(css(".gauge li")), i => ".gauge li:nth-child({i + 1})")
+  expect tab.count(css("[data-tip]")) == buttons.size + columns.size
+  (buttons + columns).filter_map(it => tab.attribute(css(it), "data-tip"))
 }
