@@ -27,7 +27,8 @@ is within the second that the ticket allows.
 - **The gauge** has a column for each size of pour, with a dot for each ladleful in the color of the
   place where it would end. A red column could send some of its own soup into the library, or leave
   that wetter than it would be anyway. Between holds the gauge assumes that you'll wait for the
-  stairs to clear, and once you press it allows for the soup that's on them.
+  stairs to clear, and once you press it allows for the soup that's on them. A column's tooltip is
+  above it. No tooltip covers the big button, and a press goes through one that's over the tower.
 - **There are seven nights in the week, and 999 guest nights,** each with its own appetites, lid and
   landings. A night earns a star if every bowl is filled, a second if the library is dry too, and a
   third if it took no more pours than par. The browser remembers your best for each.

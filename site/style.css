@@ -91,6 +91,13 @@ h1 {
   height: 100%;
 }
 
+/* A press goes through a tooltip, to the tower that it may be covering. */
+.tip { pointer-events: none; }
+
+/* A column's tooltip, which names no key, goes below it if the gauge is scrolled to the top of the
+   window. The big button is there, so this lifts it back over the column's foot. */
+.tip[data-side="bottom"]:not(:has(kbd)) { translate: 0 calc(-100% - 4px); }
+
 /* On an upright screen, the tower and the button both have to be in view at once. */
 @media (orientation: portrait) {
   :root { --side: 0.75rem; }

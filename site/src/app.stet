@@ -72,6 +72,6 @@ view Page() {
       if game.supper.night().id is :guest(number) { <Picker current={number}/> }
       if game.supper.is_over() { <Account supper={game.supper}/> }
     </tabs.Panel>
-    <tooltips.Tooltips/>
+    <tooltips.Tooltips popup_class="tip"/>
   </main>
 }

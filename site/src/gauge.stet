@@ -59,6 +59,7 @@ view Column(size: Size, prospect: Prospect?, froth: Size, rattles: Bool, mark: M
     aria-current={if size == froth { some("true") } else { none }}
     aria-label={describe(size, prospect, mark)}
     data-tip={describe(size, prospect, mark)}
+    data-tip-side="top"
   >
     <div class="dots">
       for i, place in prospect?.places else [] key i {
