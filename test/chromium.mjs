@@ -1,4 +1,4 @@
-// Opens the built page in Chromium, for real_browser.mjs. The page's frames come only when a test
+// Opens the built page in Chromium, for the scripts here. The page's frames come only when a test
 // asks for them, so the game doesn't depend on how fast the machine is.
 import { spawn } from "node:child_process"
 import { once } from "node:events"

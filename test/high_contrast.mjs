@@ -1,0 +1,132 @@
+#!/usr/bin/env node
+// Checks of the built page with forced colors, which a page test can't switch on. They go by the
+// screen's pixels, since forcing a color doesn't show in the page's own styles.
+import assert from "node:assert/strict"
+import { after, test } from "node:test"
+import { closeChromium, openGame } from "./chromium.mjs"
+
+after(closeChromium)
+
+const limits = { timeout: 300_000 }
+const contrastThemes = ["light", "dark"]
+
+// A theme is "usual", or one of those.
+function setTheme(tab, theme) {
+  return tab.send("Emulation.setEmulatedMedia", {
+    features: [
+      { name: "forced-colors", value: theme === "usual" ? "none" : "active" },
+      { name: "prefers-color-scheme", value: theme === "light" ? "light" : "dark" },
+      { name: "prefers-reduced-motion", value: "reduce" },
+    ],
+  })
+}
+
+const click = (tab, selector) => tab.run(it => document.querySelector(it).click(), selector)
+
+async function openWithOneStar(t) {
+  const tab = await openGame(t, () => localStorage.setItem("record", `{"best":{"monday":1}}`))
+  await tab.resize(800, 1000, 2)
+  await click(tab, "[role=tab]:nth-child(1)")
+  return tab
+}
+
+// A picture of each match and of `margin` around it. Each is a list of rows of colors, as 0xrrggbb.
+async function pictures(tab, selector, margin = 0) {
+  await tab.run(() => document.getAnimations().forEach(it => it.finish()))
+  const { data } = await tab.send("Page.captureScreenshot", { optimizeForSpeed: true })
+  return tab.run(async (data, selector, margin) => {
+    const bytes = Uint8Array.from(atob(data), it => it.charCodeAt(0))
+    const screen = await createImageBitmap(new Blob([bytes]))
+    const pen = new OffscreenCanvas(screen.width, screen.height).getContext("2d")
+    pen.drawImage(screen, 0, 0)
+    return [...document.querySelectorAll(selector)].map(element => {
+      const box = element.getBoundingClientRect()
+      const area = [box.x - margin, box.y - margin, box.width + 2 * margin, box.height + 2 * margin]
+      const { width, height, data } = pen.getImageData(...area.map(it => it * devicePixelRatio))
+      const colorAt = at => data[4 * at] << 16 | data[4 * at + 1] << 8 | data[4 * at + 2]
+      return Array.from({ length: height }, (_, y) =>
+        Array.from({ length: width }, (_, x) => colorAt(y * width + x)))
+    })
+  }, data, selector, margin)
+}
+
+const middle = list => list[list.length >> 1]
+const centerOf = picture => middle(middle(picture))
+
+function luminance(color) {
+  const [red, green, blue] = [color >> 16, color >> 8 & 255, color & 255]
+    .map(it => it <= 10 ? it / 3294 : ((it / 255 + 0.055) / 1.055) ** 2.4)
+  return 0.2126 * red + 0.7152 * green + 0.0722 * blue
+}
+
+// WCAG's ratio, for the lightest and the darkest of these. It asks 3 of anything that isn't text.
+function contrast(colors) {
+  const levels = [...new Set(colors)].map(it => luminance(it) + 0.05)
+  return Math.max(...levels) / Math.min(...levels)
+}
+
+// Reads a row of three stars, by whether each has any ink, and any in the middle of that.
+function starsIn(picture) {
+  const paper = picture[0][0], width = picture[0].length / 3
+  const isInk = (x, y) => contrast([paper, picture[y][x]]) >= 3
+  return [0, 1, 2].map(star => {
+    const ink = picture.flatMap((row, y) => row.map((_, x) => [x, y]))
+      .filter(([x, y]) => Math.floor(x / width) === star && isInk(x, y))
+    const mean = axis => Math.round(ink.reduce((sum, it) => sum + it[axis], 0) / ink.length)
+    return ink.length === 0 ? " " : isInk(mean(0), mean(1)) ? "★" : "☆"
+  }).join("")
+}
+
+for (const theme of contrastThemes) {
+  test(`in a ${theme} contrast theme, only the earned stars are solid`, limits, async t => {
+    const tab = await openWithOneStar(t)
+    await setTheme(tab, theme)
+    for (const night of [2, 1]) {
+      await click(tab, `[role=tab]:nth-child(${night})`)
+      const [monday, tuesday] = await pictures(tab, ".week .stars")
+      assert.deepEqual([starsIn(monday), starsIn(tuesday)], ["★☆☆", "☆☆☆"])
+    }
+
+    await click(tab, "[role=tab]:last-child")
+    assert.deepEqual((await pictures(tab, ".story .stars")).map(starsIn), ["☆☆☆"])
+  })
+
+  test(`in a ${theme} contrast theme, the gauge has its dots and warnings`, limits, async t => {
+    const tab = await openWithOneStar(t)
+    await setTheme(tab, theme)
+    const colors = async selector => (await pictures(tab, selector)).map(centerOf)
+    const [cat, owl, mouse, toad] = await colors(".orders .swatch")
+    const [library] = await colors("figcaption .spilled")
+    assert.equal(new Set([cat, owl, mouse, toad, library]).size, 5)
+    assert.deepEqual(
+      await colors(".gauge li:nth-child(7) .dot"),
+      [cat, cat, owl, mouse, toad, toad, toad],
+    )
+
+    const twelve = await colors(".gauge li:nth-child(12) .dot")
+    assert.equal(twelve.filter(it => it === library).length, 5)
+
+    // No dots reach as high as this row.
+    const tops = (await pictures(tab, ".gauge li", 1)).map(picture => contrast(picture[12]))
+    assert.deepEqual(tops.flatMap((it, i) => it >= 3 ? [i + 1] : []), [11, 12, 13])
+  })
+
+  test(`in a ${theme} contrast theme, the button, switches and marks show`, limits, async t => {
+    const tab = await openWithOneStar(t)
+    await setTheme(tab, theme)
+    const [button] = await pictures(tab, "#hold", 4)
+    assert.ok(contrast(middle(button).slice(0, 20)) >= 3, "the big button has an edge")
+
+    // The sound is on, and the other two switches are off.
+    const switches = await pictures(tab, "header [aria-pressed]")
+    const [slow, fast, sound] = switches.map(picture => middle(picture[8]))
+    assert.ok(slow === fast && contrast([fast, sound]) >= 3)
+
+    await click(tab, ".recipe button")
+    await tab.hold(4)
+    const sizes = (await pictures(tab, ".gauge .size")).map(picture => middle(picture)[8])
+    assert.ok(contrast([sizes[3], sizes[4]]) >= 3, "the size that's been reached stands out")
+    const [mark] = await pictures(tab, ".gauge .tag")
+    assert.ok(contrast(mark.flat()) >= 3)
+  })
+}
