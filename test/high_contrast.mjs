@@ -25,20 +25,44 @@ const click = (tab, selector) => tab.run(it => document.querySelector(it).click(
 
 async function openWithOneStar(t) {
   const tab = await openGame(t, () => localStorage.setItem("record", `{"best":{"monday":1}}`))
-  await tab.resize(800, 1000, 2)
+  await tab.resize(1100, 1000, 2)
   await click(tab, "[role=tab]:nth-child(1)")
   return tab
 }
 
-// A picture of each match and of `margin` around it. Each is a list of rows of colors, as 0xrrggbb.
-async function pictures(tab, selector, margin = 0) {
-  await tab.run(() => document.getAnimations().forEach(it => it.finish()))
+// Draws the screen on `window.pen`, and keeps the one before it on `window.lastPen`.
+async function takeScreenshot(tab) {
+  // An inherited color starts to change only when its parent's has, so this takes some rounds.
+  await tab.run(() => {
+    while (document.getAnimations().length > 0) document.getAnimations().forEach(it => it.finish())
+  })
+
   const { data } = await tab.send("Page.captureScreenshot", { optimizeForSpeed: true })
-  return tab.run(async (data, selector, margin) => {
+  await tab.run(async data => {
     const bytes = Uint8Array.from(atob(data), it => it.charCodeAt(0))
     const screen = await createImageBitmap(new Blob([bytes]))
-    const pen = new OffscreenCanvas(screen.width, screen.height).getContext("2d")
+    window.lastPen = window.pen
+    window.pen = new OffscreenCanvas(screen.width, screen.height).getContext("2d")
     pen.drawImage(screen, 0, 0)
+  }, data)
+}
+
+// Whether the screen differs from the last screenshot, by more than a redrawn curve might.
+async function looksDifferent(tab) {
+  await takeScreenshot(tab)
+  return tab.run(() => {
+    const { width, height } = pen.canvas
+    const [before, after] = [lastPen, pen].map(it => it.getImageData(0, 0, width, height).data)
+    let changes = 0
+    for (let at = 0; at < before.length; at++) changes += Math.abs(before[at] - after[at]) > 20
+    return changes > 12
+  })
+}
+
+// A picture of each match and of `margin` around it. Each is a list of rows of colors, as 0xrrggbb.
+async function pictures(tab, selector, margin = 0) {
+  await takeScreenshot(tab)
+  return tab.run((selector, margin) => {
     return [...document.querySelectorAll(selector)].map(element => {
       const box = element.getBoundingClientRect()
       const area = [box.x - margin, box.y - margin, box.width + 2 * margin, box.height + 2 * margin]
@@ -47,7 +71,7 @@ async function pictures(tab, selector, margin = 0) {
       return Array.from({ length: height }, (_, y) =>
         Array.from({ length: width }, (_, x) => colorAt(y * width + x)))
     })
-  }, data, selector, margin)
+  }, selector, margin)
 }
 
 const middle = list => list[list.length >> 1]
@@ -130,3 +154,107 @@ for (const theme of contrastThemes) {
     assert.ok(contrast(mark.flat()) >= 3)
   })
 }
+
+// Plays through each kind of thing that the page shows, and stops to `look` at it.
+async function tour(tab, look) {
+  await click(tab, ".recipe button")
+  await look("the first visit")
+  await tab.pour(7)
+  await tab.hold(4)
+  await look("a hold")
+  await tab.frames(16)
+  await look("a rattle")
+  await tab.key("keyUp", " ")
+  await tab.frames(80)
+  await look("a wet library")
+  for (const size of [7, 4, 6]) await tab.pour(size)
+  await look("an empty pot")
+  await tab.frames(100)
+  await click(tab, ".trace")
+  await look("the verdict")
+
+  await click(tab, "[role=tab]:last-child")
+  await click(tab, ".recipe button")
+  for (const size of [5, 3]) await tab.pour(size)
+  await click(tab, ".picker button")
+  await look("a step that came too soon, and a number that's refused")
+  await click(tab, "[aria-label='How to play']")
+  await look("the help")
+}
+
+test("in high contrast, all words, icons and colored dots can be made out", limits, async t => {
+  const tab = await openWithOneStar(t)
+  await tour(tab, async scene => {
+    // Dots that the froth has passed are meant to fade.
+    const names = await tab.run(() => {
+      for (const it of document.querySelectorAll("[data-part]")) delete it.dataset.part
+      const top = document.querySelector("dialog") ?? document.querySelector("main")
+      return [...top.querySelectorAll(":is(svg, [style*=color], :not(:has(*), :empty))")]
+        .filter(it => !it.closest(".sr-only, .passed .dots") && it.checkVisibility())
+        .filter(it => it.getBoundingClientRect().bottom < innerHeight)
+        .map(it => (it.dataset.part = "", it.outerHTML.slice(0, 120)))
+    })
+
+    const keys = "[data-part][style*=color]:empty:not(.drained)"
+    await setTheme(tab, "usual")
+    const usualColors = (await pictures(tab, keys)).map(centerOf)
+    for (const theme of contrastThemes) {
+      await setTheme(tab, theme)
+      const parts = await pictures(tab, "[data-part]", 1)
+      const faint = names.filter((_, i) => contrast(parts[i].flat()) < 3)
+      assert.deepEqual(faint, [], `${scene}, ${theme}`)
+      assert.deepEqual((await pictures(tab, keys)).map(centerOf), usualColors, `${scene}, ${theme}`)
+    }
+  })
+})
+
+// The page shows each state by a class or by an ARIA attribute. This tries taking each one away.
+test("in high contrast, every state that usually shows still does", limits, async t => {
+  const tab = await openWithOneStar(t)
+  await tab.resize(400, 1200)
+
+  // The tower has no classes inside it, and makes a screenshot much slower.
+  await tab.run(() => document.querySelectorAll("canvas").forEach(it => it.style.opacity = 0))
+
+  // Two of these only color a figure that says the same, and the third tells nothing.
+  const tried = new Set(["DIV.wet", "LI.full", "BUTTON.ghost"]), lost = []
+  await tour(tab, async () => {
+    const names = await tab.run(() => {
+      window.states = new Map()
+      const top = document.querySelector("dialog") ?? document.querySelector("main")
+      for (const it of top.querySelectorAll("*")) {
+        for (const name of it.classList) {
+          states.set(`${it.tagName}.${name}`, () => it.classList.toggle(name))
+        }
+
+        for (const name of ["aria-current", "aria-disabled", "aria-pressed", "aria-selected"]) {
+          const value = it.getAttribute(name)
+          if (value === null || value === "false") continue
+          states.set(`${it.parentElement.parentElement.className} ${it.tagName}[${name}]`, () =>
+            it.hasAttribute(name) ? it.removeAttribute(name) : it.setAttribute(name, value))
+        }
+      }
+
+      return [...states.keys()]
+    })
+
+    let showing = names.filter(name => !tried.has(name))
+    for (const name of showing) tried.add(name)
+    for (const theme of ["usual", ...contrastThemes]) {
+      await setTheme(tab, theme)
+      await takeScreenshot(tab)
+      const unseen = []
+      for (const name of showing) {
+        await tab.run(name => states.get(name)(), name)
+        if (!await looksDifferent(tab)) unseen.push(name)
+        await tab.run(name => { states.get(name)(); pen = lastPen }, name)
+      }
+
+      if (theme === "usual") showing = showing.filter(name => !unseen.includes(name))
+      else lost.push(...unseen.map(name => `${name}, ${theme}`))
+    }
+  })
+
+  for (const name of ["LI.unsafe", "LI.waiting", "LI.lit"]) assert.ok(tried.has(name), name)
+  assert.deepEqual(lost, [])
+})
