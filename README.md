@@ -44,6 +44,9 @@ is within the second that the ticket allows.
   high, the night's story is at the foot of the page. The recipe and a guest night's number may have
   to be scrolled to, and starting any supper brings the rest back into view. Smaller screens may
   have to be scrolled.
+- **In high contrast,** light or dark, words and buttons take the theme's colors. The tower, the
+  gauge and the color keys keep their own. A star that isn't earned is hollow, and the chosen night
+  and the switches that are on have the theme's highlight.
 - R starts over, S halves the speed while you hold the lid, F switches fast soup, M switches the
   sound, and ? shows help.
 
@@ -208,6 +211,8 @@ These are **only tested.**
   last two it sends the browser's events itself. It also starts all 999 guest nights, and allows
   each half a second of the processor. When this was written the slowest took 0.09 seconds, on a
   server and not a phone.
+- High contrast, which test/high_contrast.mjs checks by the screen's pixels. It uses Chromium's own
+  light and dark forced colors, and nobody has tried the page on Windows.
 
 **Nothing checks** how the game sounds, and nobody has listened to it.
 

@@ -25,8 +25,11 @@ const click = (tab, selector) => tab.run(it => document.querySelector(it).click(
 
 async function openWithOneStar(t) {
   const tab = await openGame(t, () => localStorage.setItem("record", `{"best":{"monday":1}}`))
-  await tab.resize(1100, 1000, 2)
+  await tab.resize(860, 800, 2)
   await click(tab, "[role=tab]:nth-child(1)")
+
+  // No theme changes the tower, which makes a screenshot much slower.
+  await tab.run(() => document.querySelectorAll("canvas").forEach(it => it.style.opacity = 0))
   return tab
 }
 
@@ -157,6 +160,7 @@ for (const theme of contrastThemes) {
 
 // Plays through each kind of thing that the page shows, and stops to `look` at it.
 async function tour(tab, look) {
+  await tab.resize(400, 1200)
   await click(tab, ".recipe button")
   await look("the first visit")
   await tab.pour(7)
@@ -211,10 +215,6 @@ test("in high contrast, all words, icons and colored dots can be made out", limi
 // The page shows each state by a class or by an ARIA attribute. This tries taking each one away.
 test("in high contrast, every state that usually shows still does", limits, async t => {
   const tab = await openWithOneStar(t)
-  await tab.resize(400, 1200)
-
-  // The tower has no classes inside it, and makes a screenshot much slower.
-  await tab.run(() => document.querySelectorAll("canvas").forEach(it => it.style.opacity = 0))
 
   // Two of these only color a figure that says the same, and the third tells nothing.
   const tried = new Set(["DIV.wet", "LI.full", "BUTTON.ghost"]), lost = []

@@ -58,3 +58,8 @@
   font-size: 0.85rem;
   text-align: center;
 }
+
+@media (forced-colors: active) {
+  .hold { border: 3px solid; }
+  .hold[aria-disabled="true"] { border-style: dashed; }
+}

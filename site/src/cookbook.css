@@ -22,3 +22,8 @@ li::marker { color: var(--dim); font-size: 0.7rem; font-weight: 400; }
 [aria-current] { box-shadow: inset 0 0 0 2px var(--gold); }
 p { margin: 0; color: var(--dim); font-size: 0.85rem; }
 .strayed, b { color: var(--gold); font-weight: inherit; }
+
+@media (forced-colors: active) {
+  [aria-current] { outline: 2px solid; outline-offset: -2px; }
+  .strayed, b { font-weight: 700; }
+}

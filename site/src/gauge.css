@@ -127,3 +127,9 @@ li {
   figcaption b { width: 100%; }
   .drained { border-width: 1px; }
 }
+
+/* The gauge is a picture, like the tower, so it keeps its colors and their dark ground. */
+@media (forced-colors: active) {
+  .gauge { forced-color-adjust: none; box-shadow: inset 0 0 0 1px CanvasText; color: var(--cream); }
+  .unsafe { box-shadow: inset 0 0 0 1px var(--alarm); }
+}

@@ -33,3 +33,8 @@ b { margin-left: auto; font-variant-numeric: tabular-nums; }
 }
 
 .swatch :global(svg) { width: 0.7rem; height: 0.7rem; stroke-width: 4; }
+
+@media (forced-colors: active) {
+  li { outline: 1px solid; outline-offset: -1px; }
+  .swatch { forced-color-adjust: none; outline: 1px solid CanvasText; }
+}

@@ -19,3 +19,7 @@ p { margin: 0; font-size: 0.85rem; }
 
 input { width: 100%; min-width: 0; }
 .refusal { grid-column: 1 / -1; color: var(--alarm); }
+
+@media (forced-colors: active) {
+  .refusal { font-weight: 700; }
+}

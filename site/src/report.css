@@ -86,3 +86,11 @@ i {
 .pours :global(:is(th, td)) { padding: 0.3rem 0.5rem; }
 .trace[aria-pressed="true"] { background: var(--soup); color: var(--well); }
 .hint { margin: 0 0 -0.8rem; color: var(--dim); font-size: 0.8rem; }
+
+@media (forced-colors: active) {
+  i { forced-color-adjust: none; outline: 1px solid CanvasText; }
+  .earned :global(svg) { color: CanvasText; }
+  .lit :global(svg) { fill: CanvasText; }
+  .onward .primary { border-width: 3px; }
+  .trace[aria-pressed="true"] { background: Highlight; color: HighlightText; }
+}

@@ -12,3 +12,7 @@ button.icon[aria-pressed="true"] { background: none; color: var(--soup); }
 }
 
 .help b { color: var(--cream); }
+
+@media (forced-colors: active) {
+  button.icon[aria-pressed="true"] { background: Highlight; color: HighlightText; }
+}

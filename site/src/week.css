@@ -29,6 +29,7 @@
 .week :global([aria-selected="true"]) { background: #5a43a0; color: var(--cream); }
 .stars { color: rgb(255 255 255 / 0.18); font-size: 0.7rem; }
 .stars b { color: var(--gold); font-weight: inherit; }
+.unearned::before { content: "★"; }
 
 .story { grid-area: story; margin: 0.8rem var(--side) 0; }
 h2 { margin: 0; color: var(--gold); font-size: 1.25rem; }
@@ -45,4 +46,11 @@ p {
   .story { margin-top: 0.4rem; }
   h2 { font-size: 1rem; }
   p { font-size: 0.8rem; line-height: 1.3; }
+}
+
+/* With only one color for text, a star that isn't earned has to differ by its shape. */
+@media (forced-colors: active) {
+  .unearned::before { content: "☆"; }
+  .stars, .stars b { color: inherit; }
+  .week :global([aria-selected="true"]) { background: Highlight; color: HighlightText; }
 }

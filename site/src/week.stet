@@ -58,7 +58,10 @@ view Starred(night: NightId, name: Str, shown: Str) {
   live stars = saved.record.stars(night)
 
   <span aria-hidden="true">{shown}</span>
-  <span class="stars" aria-hidden="true"><b>{"★".repeat(@stars)}</b>{"★".repeat(3 - @stars)}</span>
+  <span class="stars" aria-hidden="true">
+    <b>{"★".repeat(@stars)}</b>
+    for _ in @stars..3 { <span class="unearned"></span> }
+  </span>
   <span class="sr-only">"{name}, {@stars.with_noun("star", "stars")}"</span>
 }
 
