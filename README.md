@@ -24,6 +24,9 @@ is within the second that the ticket allows.
 
 - **Hold** the big button, the tower or the space bar, and let go to pour. During play, Space holds
   the lid unless you're typing a number, so use Enter for the other buttons.
+- **A double click wastes no pour.** After a click or tap that closes the help or starts a supper, a
+  press within half a second and 30 pixels of it doesn't hold the lid. Every other press does as
+  usual, and so do the keys.
 - **The gauge** has a column for each size of pour, with a dot for each ladleful in the color of the
   place where it would end. A red column could send some of its own soup into the library, or leave
   that wetter than it would be anyway. Between holds the gauge assumes that you'll wait for the

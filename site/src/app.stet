@@ -3,6 +3,7 @@ import widgets/tabs
 import widgets/tooltips
 import ./controls { Advice, Figures, HoldButton }
 import ./cookbook { Recipe }
+import ./double_clicks
 import ./game
 import ./gauge { Gauge }
 import ./orders { Orders }
@@ -50,6 +51,7 @@ view Page() {
     class="game dark"
     on.keydown={key_down(event)}
     on.keyup={if is_for_lid(event) { controls.key_up(event) }}
+    on.pointerup={double_clicks.note_click(event)}
   >
     <header>
       <h1>"Lid on the Cauldron"</h1>

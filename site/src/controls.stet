@@ -1,5 +1,6 @@
 // The ways to hold the lid, and the figures that go with them.
 import browser
+import ./double_clicks
 import ./game
 import ./rules/forecast { Outlook }
 import ./rules/supper { Supper }
@@ -8,7 +9,7 @@ import ./rules/supper { Supper }
 // the pointer past its edges, so the release is heard wherever it happens.
 pub view HoldArea(children: view(), ...div) {
   <div
-    on.pointerdown={if event.button == 0 { game.press(:pointer(event.id)) }}
+    on.pointerdown={if event.button == 0 and not double_clicks.is_stray(event) { game.press(:pointer(event.id)) }}
     on.pointermove={if lifts_main_button(event) { game.release(:pointer(event.id)) }}
     on.pointerup={game.release(:pointer(event.id))}
     on.pointercancel={game.lose(:pointer(event.id))}

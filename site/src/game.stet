@@ -1,6 +1,7 @@
 // The supper that's being played, and the clock that drives it.
 import router
 import ./address
+import ./double_clicks
 import ./effects
 import ./rules/clock
 import ./rules/forecast
@@ -65,6 +66,7 @@ pub fn begin(night: Night) {
   if night.id != @supper.night().id { @shows_recipe = false }
   @supper = Supper(night)
   @suppers_begun += 1
+  double_clicks.note_page_change()
   effects.clear()
   sound.clear()
 }

@@ -2,6 +2,7 @@
 import icons { Icon }
 import widgets/dialog
 import widgets/shortcuts
+import ./double_clicks
 import ./game
 import ./saved
 
@@ -84,11 +85,16 @@ fn is_on(command: Command) -> Bool? {
   }
 }
 
+fn close_help() {
+  @shows_help = false
+  double_clicks.note_page_change()
+}
+
 view Help() {
   <dialog.Dialog
     class="help"
     aria-label="How to play"
-    on.close={@shows_help = false}
+    on.close={close_help()}
     on.keydown={if command_for(event) == :fast_soup { run(:fast_soup) }}
   >
     <h2 tabindex="-1" autofocus>"How to play"</h2>
@@ -129,6 +135,6 @@ view Help() {
       "leaves you the usual time for a hold or a chase."
     </p>
     <shortcuts.Sheet commands={commands}/>
-    <button class="primary" on.click={@shows_help = false}>"Back to the soup"</button>
+    <button class="primary" on.click={close_help()}>"Back to the soup"</button>
   </dialog.Dialog>
 }
