@@ -12,14 +12,6 @@ one has only been tried in Chromium.
     stet test --scripts    # needs Node 22.15 or later, and Chromium
     stet prove
 
-## Open question
-
-**Is it right that fast soup waits for a chase?** Froth has to build as before, so a trickle that
-ran at triple speed would get away from its chaser. Recipes would then lose, and every fifth guest
-night's dragon would go hungry. So the soup keeps its usual pace while the lid is held or blown off,
-and for 0.6 seconds after a pour. That adds 0.4 seconds to a wait, or 0.93 after a blown lid, which
-is within the second that the ticket allows.
-
 ## Playing
 
 - **Hold** the big button, the tower or the space bar, and let go to pour. During play, Space holds
@@ -59,9 +51,11 @@ is within the second that the ticket allows.
   the time, to within a second. It never runs faster, even when the last trickles are hurried along.
 - **Holds and chases are timed just as they are without it.** The switch changes nothing while the
   lid is held or blown off, or for 0.6 seconds after a pour that another could follow. So froth,
-  slow motion, the gauge and the recipes work as usual, and it costs no stars.
-- **It can be switched at any moment,** and that doesn't end a hold or start the supper over. It's
-  off on a first visit, and the browser remembers it for every night.
+  slow motion, the gauge and the recipes work as usual, and it costs no stars. A trickle that ran
+  fast would get away from its chaser. This adds 0.4 seconds to a wait, or 0.93 after a blown lid.
+- **It can be switched at any moment,** and that doesn't end a hold or start the supper over. A
+  second finger has a limit, which is below. It's off on a first visit, and the browser remembers it
+  for every night.
 
 ### Guest nights
 
@@ -123,6 +117,13 @@ is within the second that the ticket allows.
   shown on the tower.
 - On an upright screen, a finger that slides up or down the tower scrolls, and pours nothing. A lost
   hold costs no soup, and a swipe that poured would.
+- A second finger switches fast soup only while the lid is down.
+- A phone on its side may have to scroll to the big button, and an upright one between the account
+  and the tower.
+- On an upright touch screen, the title's buttons are 32 pixels high and the tabs 38, as they are
+  with a mouse. That's less than is usual for a finger, and is what lets the big button fit.
+- A click with no press and release doesn't pour, and the letter shortcuts need a Latin keyboard
+  layout.
 - A saved record that can't be read counts as empty, for every night, and the next result replaces
   it. The game never writes such a record itself.
 
@@ -207,7 +208,7 @@ These are **only tested.**
   adds to the library's soup or puts any of its own there, whenever it's let go.
 - What the page shows. Page tests play it by key, pointer and touch, read back its figures and
   lists, sample the canvas's pixels, and measure what's in view on screens of many sizes, with and
-  without touch.
+  without touch. They also try every tooltip, and a second press after each kind of click.
 - What a page test can't reach, which test/real_browser.mjs checks in Chromium: the writing on the
   canvas, that fast soup moves smoothly, silence when the sound is off or a supper is left, several
   mouse buttons at once, a window that loses the focus, and canvases that the browser wipes. For the
