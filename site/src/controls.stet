@@ -9,7 +9,7 @@ import ./rules/supper { Supper }
 // the pointer past its edges, so the release is heard wherever it happens.
 pub view HoldArea(children: view(), ...div) {
   <div
-    on.pointerdown={if event.button == 0 and not double_clicks.is_stray(event) { game.press(:pointer(event.id)) }}
+    on.pointerdown={if is_meant_to_hold(event) { game.press(:pointer(event.id)) }}
     on.pointermove={if lifts_main_button(event) { game.release(:pointer(event.id)) }}
     on.pointerup={game.release(:pointer(event.id))}
     on.pointercancel={game.lose(:pointer(event.id))}
@@ -18,6 +18,10 @@ pub view HoldArea(children: view(), ...div) {
   >
     children()
   </div>
+}
+
+fn is_meant_to_hold(press: PointerEvent) -> Bool {
+  press.button == 0 and not double_clicks.is_stray(press)
 }
 
 // While another of a mouse's buttons is down, the main one's release comes as a move.

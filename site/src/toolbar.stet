@@ -120,8 +120,8 @@ view Help() {
       </li>
       <li>
         <b>"Stuck? Show the recipe. "</b>
-        "It costs no stars, and the gauge marks what to pour next. Start from a full pot, and don’t "
-        "let go while the mark says “wait”. In a chase, hold again within half a second."
+        "It costs no stars, and the gauge marks what to pour next. Start from a full pot, and pour "
+        "each size once it stops saying “wait”. In a chase, hold again within half a second."
       </li>
       <li>
         <b>"There are 999 guest nights. "</b>
