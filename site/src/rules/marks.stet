@@ -35,9 +35,6 @@ pub fn marks(supper: Supper) -> Map<Size, Mark> {
   var found = Map<Size, Mark>()
   :on_step(at, still_to_pour) = progress(supper) else return found
   is_clear = supper.stairway.is_still()
-  spec steps = supper.night().recipe
-  prove steps[..at + 1] == steps[..at] + [steps[at]]
-  prove supper.stairway.pours + still_to_pour == sizes_in(steps[..at]) + steps[at].sizes()
   match supper.night().recipe[at] {
     :pour(size) => found[size] = if is_clear { :next } else { :wait }
     :chase(first, second) => {
@@ -66,10 +63,8 @@ pub proof fn only_waits_are_too_soon(supper: Supper) {
   spec (steps, pours) = (supper.night().recipe, supper.stairway.pours)
   if progress(supper) is :on_step(at, sizes) {
     prove steps == steps[..at + 1] + steps[at + 1..]
-    prove sizes_in(steps) == pours + sizes + sizes_in(steps[at + 1..])
-    prove released(supper).stairway.pours == pours + [sizes[0]]
-    prove progress(released(supper)) != :strayed
-    prove steps[..at + 1] == steps[..at] + [steps[at]]
+
+    // If any step begins with this pour, it's the one that the player is on.
     prove every other in 0..steps.size {
       if pours_in(steps[..other]) == pours.size { pours_in(steps[..at]) == pours.size }
     } by {
@@ -87,6 +82,4 @@ pub proof fn only_waits_are_too_soon(supper: Supper) {
 proof fn takes_more_pours(steps: [Step], fewer: Int, more: Int) {
   require 0 <= fewer <= more <= steps.size
   claim pours_in(steps[..fewer]) <= pours_in(steps[..more])
-
-  prove steps[..more] == steps[..fewer] + steps[fewer..more]
 }
