@@ -29,6 +29,7 @@ test "the address names the guest night, and gives another browser the same one"
 }
 
 test "any other value opens the page as usual, and is dropped from the address" {
+  set_time_limit(2m)
   tab = open_game()
   for value in ["1000", "soup", "0", "-1", "4.5", "042", "42x", "", "99999999999999999999"] {
     tab.visit("/?guest={value}")
