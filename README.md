@@ -179,11 +179,11 @@ on what you press, keeps time, and shows and saves the game's answers is only te
   as Limits says.
 - **You've left the recipe** just when the lid has blown off, or your pours aren't the recipe's
   first ones. Until then, the sizes that are marked are the rest of the step.
-- **No size is marked "next" or "1st" while there's soup on the stairs.** Just then, a step's first
-  size is marked "wait", and no other size ever is. Pouring the size that's due brings the warning
-  that a step came too soon just if it was marked "wait", and doesn't take an earlier one away.
-  Which of "next", "1st" and "2nd" a size gets, and that the warning lasts between pours, are only
-  tested.
+- **No size is marked "next" or "1st" while there's soup on the stairs.** A step's first size is
+  marked "wait" just while there is, and no other size ever is. Pouring the size that's due brings
+  the warning that a step came too soon just if it was marked "wait", and doesn't take an earlier
+  one away. Which of "next", "1st" and "2nd" a size gets is only tested. So is that the warning is
+  off at the start, lasts between pours, and goes when you leave the recipe.
 - **Fast soup runs at triple speed while you wait, and the game never runs faster.** The switch
   never slows it, and makes no difference while the lid is held or blown off, or for 0.6 seconds
   after a pour that another could follow. Which last trickles are hurried, and how long a wait
@@ -195,8 +195,9 @@ These are **only tested.**
 - Everything else that a guest night and its recipe have to be. The tests play all 999, and keep a
   fingerprint of them so that no change gives a number another night. The stories are tested on
   examples.
-- A player who goes by the marks alone earns three stars, even by pressing the lid before the stairs
-  have cleared. That's tried on generated nights and paces.
+- A player who goes by the marks alone and chases in time earns three stars, even by pressing the
+  lid before the stairs have cleared. That's tried on generated nights and paces, which leave out
+  Thursday's exception.
 - The whole game agrees with a slow, plain model of it, on generated suppers. That covers the pace
   of the soup, the lid's timing, and the way down the tower that's drawn for each ladleful.
 - A lone pour ends in the same places with fast soup on or off, and recipes with chases still win.
