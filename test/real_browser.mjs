@@ -98,6 +98,14 @@ test("the tower's numbers are right during a hold, after it and at the end", lim
   assert.equal(await numbersDrawn(tab), "0 5/5 3/3 1/3 3/7 5 3 1 3 20 4")
 })
 
+test("a pour that would wet the library is counted there too", limits, async t => {
+  const tab = await openGame(t, recordWriting)
+  await tab.hold(12)
+  assert.deepEqual(await tab.texts("#hold"), ["It’s rattling! Pour 12"])
+  const counts = (await writingInNextFrame(tab)).filter(text => text.startsWith("+"))
+  assert.deepEqual(counts, ["+2", "+5", "+5"])
+})
+
 test("starting over clears the splashes", limits, async t => {
   const tab = await openGame(t, recordWriting)
   await tab.hold(18)

@@ -186,3 +186,45 @@ test "the mark changes during a hold, and a pour that's let go after that isn't 
   tab.key_up("space")
   expect (says_too_soon(tab), marks(tab)) == (false, ["7 wait"])
 }
+
+test "the warning outlasts a hold that's called off, and goes with the marks when the lid blows" {
+  set_time_limit(2m)
+  tab = open_game()
+  tab.click("Show the recipe")
+  pour(tab, 7)
+  wait(1s)
+  pour(tab, 6)
+  expect (says_too_soon(tab), marks(tab)) == (true, ["5 wait"])
+
+  wait(1s)
+  tab.key_down("space")
+  expect tab.is_visible("Let go to pour 1")
+  tab.press("?")
+  tab.key_up("space")
+  tab.press("escape")
+  expect (says_too_soon(tab), marks(tab), figures(tab)[0]) == (true, ["5 wait"], "23")
+
+  tab.key_down("space")
+  wait(3500ms)
+  expect tab.is_visible("The lid blew off!")
+  expect (figures(tab)[0], marks(tab)) == ("9", [])
+  expect guidance_shown(tab) == ["Start over to follow the recipe."]
+}
+
+test "a chase that begins too soon is still marked, and hiding the recipe keeps the warning" {
+  set_time_limit(2m)
+  tab = open_game()
+  choose(tab, :thursday)
+  tab.click("Show the recipe")
+  pour(tab, 9)
+  wait(1s)
+  pour(tab, 3)
+  expect (says_too_soon(tab), marks(tab)) == (true, ["10 2nd"])
+  pour(tab, 10)
+  expect marks(tab) == ["3 wait", "10 2nd"]
+  tab.click("Hide the recipe")
+  tab.click("Show the recipe")
+  expect says_too_soon(tab)
+  tab.reload()
+  expect (recipe_steps(tab), marks(tab)) == ([], [])
+}

@@ -1,7 +1,10 @@
 import test_tabs { BrowserTab, css, wait }
 import ./art/point { at }
 import ./art/trails { count_spot }
-import ./player { color_in_picture, figures, open_game, pour, serve, serve_until_soon }
+import ./player {
+  color_in_picture, figures, follow_recipe, let_stairs_clear, open_game, pour, recipe_steps, serve,
+  serve_until_soon,
+}
 
 with test_tabs
 
@@ -58,6 +61,26 @@ test "a wet library leaves one star, and the table has every pour" {
     "Cat 1", "Owl 1", "Mouse 1", "Toad 2", "Moat 2",
     "Owl 1", "Mouse 1", "Toad 2",
   ]
+}
+
+fn account_of(tab: BrowserTab, number: Int) -> List<Text> {
+  tab.texts(css(".pours tr:has([aria-label='Follow pour {number}']) .amount"))
+}
+
+test "guest night 500's recipe earns three stars, and the account has each pour of its chase" {
+  set_time_limit(5m)
+  tab = open_game(address: "/?guest=500")
+  expect figures(tab) == ["52", "0 / par 8", "Dry"]
+  expect (tab.count(css(".gauge li")), tab.texts(css(".gauge .unsafe"))) == (13, ["13"])
+  tab.click("Show the recipe")
+  expect recipe_steps(tab) == ["Pour 8", "Pour 10", "Pour 4", "Pour 8", "3 chased by 12", "Pour 3"]
+
+  follow_recipe(tab)
+  let_stairs_clear(tab)
+  expect tab.count(css(".earned .lit")) == 3
+  expect tab.texts(css(".totals .amount")) == ["Bowls 46", "Moat 2", "Still in the pot 4"]
+  expect account_of(tab, 1) == ["Cat 3", "Owl 1", "Mouse 1", "Toad 2", "Ghost 1"]
+  expect account_of(tab, 5) == ["Dragon 3"]
 }
 
 test "a pot that's lost to the rafters ends the supper, and the held key presses nothing" {

@@ -71,3 +71,14 @@ test "stars that were saved before there were guests are kept, beside the guests
   tab.reload()
   expect week_of_stars(tab) == before[..7] + ["Guests, 3 stars"]
 }
+
+test "the page opens on the first night with under two stars, or else under three, or Monday" {
+  tab = open_game()
+  for (thursday, saturday, opened) in [(2, 1, "Saturday"), (2, 2, "Thursday"), (3, 3, "Monday")] {
+    perfect = `"monday":3,"tuesday":3,"wednesday":3,"friday":3,"sunday":3`
+    best = "{perfect},\"thursday\":{thursday},\"saturday\":{saturday}"
+    tab.store(:local, "record", "\{\"best\":\{{best}}}")
+    tab.reload()
+    expect tab.name_of(css("[role=tab][aria-selected=true]")).starts_with(opened)
+  }
+}

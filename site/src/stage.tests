@@ -1,5 +1,6 @@
 import test_tabs { BrowserTab, TestColor, wait }
-import ./art/point { at }
+import ./art/layout
+import ./art/point { Point, along, at }
 import ./art/trails { count_spot }
 import ./rules/guests
 import ./rules/stairway { Place }
@@ -14,6 +15,8 @@ fn count_color(tab: BrowserTab, place: Place) -> TestColor {
 
 const toad_green = TestColor { r: 0x6f, g: 0xd6, b: 0x6f, a: 255 }
 const library_red = TestColor { r: 0xff, g: 0x4d, b: 0x4d, a: 255 }
+const moat_blue = TestColor { r: 0x78, g: 0xa5, b: 0xf0, a: 255 }
+const soup_green = TestColor { r: 0xa6, g: 0xf0, b: 0x4a, a: 255 }
 
 test "while the lid is held, the tower marks where letting go would send the soup" {
   tab = open_game()
@@ -27,6 +30,26 @@ test "while the lid is held, the tower marks where letting go would send the sou
   expect count_color(tab, :bowl(:toad)) != toad_green
   expect count_color(tab, :library(:hedgehog)) == library_red
   expect not is_soup(color_in_picture(tab, at(440.0, 561.0)))
+}
+
+// The color of the third dot along a way. With reduced motion, the dots stand still.
+fn dot_color(tab: BrowserTab, way: [Point]) -> TestColor {
+  color_in_picture(tab, along(way, 28.5) - at(0.0, 9.0))
+}
+
+test "the way is green down the stairs, red into the library and blue into the moat" {
+  set_time_limit(2m)
+  tab = open_game()
+  tab.set_reduced_motion(true)
+  tab.resize(1600, 1060)
+  tab.key_down("space")
+  wait(time_for(12))
+  expect tab.is_visible("It’s rattling! Pour 12")
+  expect dot_color(tab, layout.track(:skeleton)) == soup_green
+  expect dot_color(tab, layout.library_fall(:hedgehog)) == library_red
+  expect dot_color(tab, layout.drain(:skeleton)) == moat_blue
+  expect count_color(tab, :library(:hedgehog)) == library_red
+  expect count_color(tab, :moat(:skeleton)) == moat_blue
 }
 
 test "a surge is drawn where it has got to" {

@@ -1,7 +1,12 @@
-import test_tabs { css, role, wait }
-import ./player { figures, open_game, orders, pour, serve, time_for }
+import test_tabs { BrowserTab, css, role, wait }
+import ./player { figures, open_game, open_on_touch_screen, orders, pour, serve, time_for }
 
 with test_tabs
+
+fn switches_on(tab: BrowserTab) -> List<Text> {
+  switches: List<Text> = ["Slow motion", "Fast soup", "Sound"]
+  switches.filter(it => tab.attribute(it, "aria-pressed") == "true")
+}
 
 test "R starts the night over" {
   tab = open_game()
@@ -76,4 +81,45 @@ test "the help lists fast soup and its key" {
   expect tab.texts(css("dialog dt"))
     == ["Start over", "Slow motion", "Fast soup", "Sound", "How to play"]
   expect tab.texts(css("dialog dd")) == ["R", "S", "F", "M", "?"]
+}
+
+test "of all the shortcuts, only F works in the help" {
+  tab = open_game()
+  pour(tab, 3)
+  tab.click("How to play")
+  for key in ["r", "s", "m", "f", "?"] { tab.press(key) }
+  expect tab.is_visible(role(:dialog, "How to play"))
+  tab.press("escape")
+  expect not tab.is_visible(role(:dialog, "How to play"))
+  expect figures(tab) == ["33", "1 / par 4", "Dry"]
+  expect switches_on(tab) == ["Fast soup", "Sound"]
+}
+
+test "clicking Sound leaves a hold by Space alone, but takes the focus from one by Enter" {
+  (key, pot, pours) = each(("space", 29, 1), ("enter", 36, 0))
+  tab = open_game()
+  if key == "enter" { tab.focus(css("#hold")) }
+  tab.key_down(key)
+  wait(500ms)
+  tab.click("Sound")
+  wait(800ms)
+  tab.key_up(key)
+  expect figures(tab) == ["{pot}", "{pours} / par 4", "Dry"]
+  expect switches_on(tab) == []
+}
+
+test "during a hold, a second finger does nothing on Slow motion, Sound or Start over" {
+  tab = open_on_touch_screen()
+  tab.resize(390, 800)
+  tab.finger_down(css("#hold"), 20.0, 20.0)
+  for button in ["Slow motion", "Sound", "Start over"] {
+    wait(300ms)
+    tab.finger_down(button, 10.0, 10.0, finger: 2)
+    tab.finger_up(finger: 2)
+  }
+
+  wait(400ms)
+  tab.finger_up()
+  expect figures(tab) == ["29", "1 / par 4", "Dry"]
+  expect switches_on(tab) == ["Sound"]
 }
