@@ -1,8 +1,7 @@
 // What it means to follow a recipe, at any timing that's allowed. Only claims use this.
-import ./forecast { after_waiting, ticked }
+import ./moves { after_waiting, pressed, released, ticked }
 import ./recipe { Step, sizes_in }
 import ./supper { Supper }
-import ./tasting { pressed, released }
 
 // Whether every way of following these steps ends with three stars, after just the recipe's pours.
 pub spec fn always_wins(supper: Supper, steps: [Step], longest_pause: Size) -> Bool {

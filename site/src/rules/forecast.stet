@@ -1,4 +1,5 @@
 // Looks ahead by playing a copy of the supper, so that a forecast follows the game's own rules.
+import ./moves { after_waiting, called_off, settled, ticked, wait_out }
 import ./stairway { Place, Rest, Stairway, is_fed, keeps_the_past, resting_at }
 import ./supper { Stars, Supper }
 import ./surge { ladlefuls_in }
@@ -45,29 +46,6 @@ pub proof fn leaving_is_like_waiting(supper: Supper) {
   claim stars_on_leaving(supper) == stars_on_leaving(called_off(supper))
   claim if not supper.lid.is_down() { stars_on_leaving(supper) == stars_on_leaving(ticked(supper)) }
   claim if not supper.is_stirring() { stars_on_leaving(supper) == supper.stars() }
-}
-
-// The supper once nothing more would change by itself.
-pub spec fn after_waiting(supper: Supper) -> Supper {
-  decreases supper.stir_left()
-
-  if supper.is_stirring() and ticked(supper) returns _ {
-    after_waiting(ticked(supper))
-  } else {
-    supper
-  }
-}
-
-fn called_off(take supper: Supper) -> Supper {
-  claim not result.lid.is_down() and identical(result.stairway, old supper.stairway)
-
-  supper.simmer_down()
-  supper
-}
-
-pub fn ticked(take supper: Supper) -> Supper {
-  supper.tick()
-  supper
 }
 
 pub type Outlook = more_to_pour | enough_on_its_way | too_little_left
@@ -182,22 +160,4 @@ fn hold_through(edit supper: Supper, size: Size) -> List<Stairway> {
   }
 
   outcomes
-}
-
-pub fn wait_out(edit supper: Supper) {
-  while supper.is_stirring() {
-    invariant after_waiting(supper) == after_waiting(old supper)
-    invariant if not old supper.lid.is_down() {
-      not supper.lid.is_down() and supper.stairway.pours == old supper.stairway.pours
-    }
-
-    decreases supper.stir_left()
-
-    supper.tick()
-  }
-}
-
-fn settled(take stairway: Stairway) -> Stairway {
-  stairway.settle()
-  stairway
 }

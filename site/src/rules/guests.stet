@@ -6,10 +6,10 @@ import ./forecast { prospects }
 import ./fork { Shape }
 import ./lid { longest_hold, ticks_a_ladleful }
 import ./night { GuestNumber, Night }
-import ./recipe { Step, sizes_in }
+import ./recipe { Step, sizes_in, usual_longest_pause }
 import ./stairway { Stairway }
 import ./supper { Supper }
-import ./tasting { is_foolproof, usual_longest_pause }
+import ./tasting { is_foolproof }
 import ./tower { Landing, fork_at }
 
 const largest_pot = 99
@@ -52,7 +52,7 @@ fn has_right_gauge(night: Night, number: GuestNumber) -> Bool {
 // Most drafts that aren't foolproof fail here, which is far quicker to find out.
 fn is_won_briskly(night: Night) -> Bool {
   var stairway = Stairway(night)
-  for step in night.recipe { stairway = after_step(stairway, step, :briskest) }
+  for step in night.recipe { stairway = rehearsed(stairway, step, :briskest) }
   stairway.is_everyone_fed() and stairway.in_library() == 0
 }
 
@@ -140,7 +140,7 @@ fn chases(night: Night) -> List<Step> {
 fn take_good_step(edit stairway: Stairway, take choices: List<Step>, edit rng: Rng) -> Step? {
   rng.shuffle(edit choices)
   for step in choices {
-    after = after_step(copy stairway, step, :slowest)
+    after = rehearsed(copy stairway, step, :slowest)
     landed = after.rests[stairway.rests.size..]
     if after.in_library() == 0
         and 2 * landed.count(rest => rest.place is :bowl(_)) > landed.size
@@ -155,7 +155,9 @@ fn take_good_step(edit stairway: Stairway, take choices: List<Step>, edit rng: R
 
 type Tempo = briskest | slowest
 
-fn after_step(take stairway: Stairway, step: Step, tempo: Tempo) -> Stairway {
+// The stairs once a step has been poured at one tempo, and they've cleared. This leaves out the lid
+// and the pot, so it's far quicker than tasting.
+fn rehearsed(take stairway: Stairway, step: Step, tempo: Tempo) -> Stairway {
   match step {
     :pour(size) => stairway.pour(size)
     :chase(first, second) => {

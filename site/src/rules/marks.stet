@@ -1,7 +1,7 @@
 // The marks that a recipe puts on the gauge.
+import ./moves { released }
 import ./recipe { Step, begins_step, has_step_too_soon, pours_in, progress, sizes_in }
 import ./supper { Supper }
-import ./tasting { released }
 
 pub table Mark | tag: Str | meaning: Str {
   wait         | "wait"   | "wait for the stairs to clear"

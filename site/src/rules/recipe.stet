@@ -6,6 +6,10 @@ import ./supper { Supper }
 // A step begins with the stairs clear. A chase's second pour follows its first at once.
 pub type Step = pour(Size) | chase(Size, Size)
 
+// The most ticks between a chase's two holds. Half a second is 25, and a slow page can add a frame
+// of five more.
+pub const usual_longest_pause = 30
+
 pub fn Step.sizes(self) -> List<Size> {
   match self {
     :pour(size) => [size]

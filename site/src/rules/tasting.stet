@@ -1,13 +1,10 @@
 // Tries a recipe in every way that a player could time it, by the game's own rules.
 import ./following { after_ticks, always_wins, can_follow, can_let_go, gets_to, is_never_stuck }
-import ./forecast { after_waiting, outlook, wait_out }
+import ./forecast { outlook }
+import ./moves { after_waiting, pressed, released, waited_out }
 import ./night { Night }
-import ./recipe { Step, sizes_in }
+import ./recipe { Step, sizes_in, usual_longest_pause }
 import ./supper { Supper }
-
-// The most ticks between a chase's two holds. Half a second is 25, and a slow page can add a frame
-// of five more.
-pub const usual_longest_pause = 30
 
 // Whether following the night's recipe always uses every step and earns three stars. The lid's
 // largest size counts for as long as it lasts, which is until the lid blows off.
@@ -139,21 +136,4 @@ fn each_tick(take supper: Supper, last: Size) -> List<Supper> {
 // Most timings come to the same thing, which then needs following only once.
 fn add_new(edit found: List<Supper>, supper: Supper) {
   if not found.has(supper) { found.push(supper) }
-}
-
-fn waited_out(take supper: Supper) -> Supper {
-  claim result == after_waiting(old supper)
-
-  wait_out(edit supper)
-  supper
-}
-
-pub fn pressed(take supper: Supper) -> Supper {
-  supper.press()
-  supper
-}
-
-pub fn released(take supper: Supper) -> Supper {
-  supper.release()
-  supper
 }
