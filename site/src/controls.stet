@@ -2,7 +2,7 @@
 import browser
 import ./double_clicks
 import ./game
-import ./rules/forecast { Outlook }
+import ./rules/outlook { Outlook }
 import ./rules/supper { Supper }
 
 // Anything inside this holds the lid while it's pressed. Having `on.pointermove` makes it follow

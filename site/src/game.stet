@@ -4,10 +4,11 @@ import ./address
 import ./double_clicks
 import ./effects
 import ./rules/clock
-import ./rules/forecast
+import ./rules/leaving
 import ./rules/lid { ticks_a_second }
 import ./rules/news
 import ./rules/night { Night, NightId }
+import ./rules/outlook { outlook_for }
 import ./rules/supper { Supper }
 import ./saved
 import ./sound
@@ -26,7 +27,7 @@ var grip: Grip? = none
 pub var shows_recipe = false
 pub var suppers_begun = 1
 
-pub live outlook = forecast.outlook(@supper)
+pub live outlook = outlook_for(@supper)
 
 var ticks_since_pour = 0
 
@@ -61,7 +62,7 @@ fn change(make_change: fn(edit Supper)) {
 
 // The supper that's being left keeps whatever it was about to earn.
 pub fn begin(night: Night) {
-  stars = forecast.stars_on_leaving(@supper)
+  stars = leaving.stars_on_leaving(@supper)
   if stars > 0 { saved.note(@supper.night().id, stars) }
   if night.id != @supper.night().id { @shows_recipe = false }
   @supper = Supper(night)

@@ -4,13 +4,13 @@ import icons { Icon }
 import ./art/colors { library_color, moat_color, place_color }
 import ./cookbook
 import ./game
-import ./rules/forecast { Prospect }
 import ./rules/lid { first_rattling_size }
 import ./rules/marks { Mark }
+import ./rules/prospects { Prospect, prospects_for }
 import ./words
 
 pub view Gauge() {
-  var prospects = forecast.prospects(game.supper)
+  var prospects = prospects_for(game.supper)
   live limit = game.supper.night().lid_limit
   live is_waiting = not game.supper.lid.is_down() and not game.supper.stairway.is_still()
 
@@ -18,7 +18,7 @@ pub view Gauge() {
   task look_ahead {
     restart on game.supper.night(), game.supper.lid.is_down(), game.supper.stairway.pours.size
 
-    @prospects = forecast.prospects(game.supper)
+    @prospects = prospects_for(game.supper)
   }
 
   <figure id="gauge" class="gauge">

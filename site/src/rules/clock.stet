@@ -1,6 +1,6 @@
 // How fast the game's clock runs. The lid and the stairs share it, so its rate changes only how
 // many ticks go by in a second, and never what a tick does.
-import ./forecast { Outlook }
+import ./outlook { Outlook }
 import ./recipe { usual_longest_pause }
 import ./supper { Supper }
 

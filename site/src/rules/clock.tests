@@ -1,4 +1,4 @@
-import ./forecast
+import ./outlook { outlook_for }
 import ./playing { hold_for, monday, pass, played }
 
 // Monday's supper, just as the last of these sizes is let go. The stairs clear after the others.
@@ -12,7 +12,7 @@ fn just_poured(sizes: [Size]) -> Supper {
 fn rate_after(sizes: [Size], ticks: Int = 0, is_fast: Bool = false) -> F64 {
   var supper = just_poured(sizes)
   pass(edit supper, ticks)
-  rate(supper, forecast.outlook(supper), ticks, is_fast: is_fast)
+  rate(supper, outlook_for(supper), ticks, is_fast: is_fast)
 }
 
 test "only trickles are hurried, and only once there's enough for everyone or the pot is empty" {

@@ -1,59 +1,7 @@
 import ./guests
-import ./night { GuestNumber, Night, NightId }
-import ./playing {
-  friday, hold_for, let_settle, monday, pass, played, saturday, thursday, tuesday, wednesday, week,
-}
+import ./night { GuestNumber }
+import ./playing { PourSize, after_pours, hold_for, let_settle, monday, played }
 import ./weekdays { Day }
-
-fn wet_sizes(supper: Supper) -> List<Size> {
-  prospects(supper).filter(it => it.wets_library).map(it => it.size)
-}
-
-test "there's a prospect for every size from the froth so far up to the lid's limit" {
-  var supper = Supper(thursday)
-  expect prospects(supper).map(it => it.size) == [1, 2, 3, 4, 5, 6, 7, 8, 9, 10]
-  hold_for(edit supper, 8)
-  expect prospects(supper).map(it => it.size) == [8, 9, 10]
-}
-
-test "there's none for more than the pot holds, or once it's empty" {
-  expect prospects(played(monday, [[14], [14]])).size == 8
-  expect prospects(played(monday, [[14], [14], [8]])) == []
-}
-
-test "a prospect says where each ladleful would go" {
-  expect prospects(Supper(monday))[3].places
-    == [:bowl(:cat), :bowl(:cat), :bowl(:owl), :bowl(:mouse)]
-}
-
-test "full bowls let more soup through, so a size that was safe comes to wet the library" {
-  expect wet_sizes(Supper(tuesday)) == []
-  expect wet_sizes(played(tuesday, [[10], [10]])) == [11, 12, 13]
-}
-
-test "a library that's already wet doesn't make every size look dangerous" {
-  expect wet_sizes(played(monday, [[12]])) == [11, 12, 13]
-}
-
-test "a size that would fall into the library is unsafe, even if it takes other soup's place there" {
-  // The six is bound for the library. Thirteen would sweep it clear, and then fall in itself.
-  var supper = played(friday, [[7], [7], [7]])
-  hold_for(edit supper, 6)
-  supper.release()
-  supper.press()
-  thirteen = prospects(supper)[12]
-  expect supper.is_library_dry() and thirteen.places.any(it => it is :library(_))
-  expect thirteen.wets_library
-}
-
-test "a prospect allows for overtaking a trickle that's still on the stairs" {
-  var supper = Supper(thursday)
-  hold_for(edit supper, 4)
-  supper.release()
-  expect not prospects(supper)[9].places.has(:bowl(:dragon))
-  supper.press()
-  expect prospects(supper)[9].places.has(:bowl(:dragon))
-}
 
 test "what's still to land is the froth and the soup on the stairs, and not what has landed" {
   var supper = played(monday, [[1]])
@@ -63,62 +11,6 @@ test "what's still to land is the froth and the soup on the stairs, and not what
   expect still_to_land(supper) == [:bowl(:cat), :bowl(:cat), :bowl(:cat)]
 }
 
-test "the outlook turns when the pot holds less than the bowls still want" {
-  // The first leaves 6 ladlefuls for bowls that want 6, and the second 12 for bowls that want 14.
-  expect outlook(played(monday, [[14], [8], [8]])) == :more_to_pour
-  expect outlook(played(monday, [[14], [10]])) == :too_little_left
-  expect outlook(played(monday, [[14], [7], [7], [4]])) == :enough_on_its_way
-}
-
-test "it isn't too late while another pour can sweep up soup that's going to waste" {
-  var supper = played(tuesday, [[12], [9], [12], [2], [2], [6]])
-  for size in [3, 2] {
-    hold_for(edit supper, size)
-    supper.release()
-  }
-
-  before_the_chase = outlook(supper)
-  hold_for(edit supper, 4)
-  supper.release()
-  let_settle(edit supper)
-  expect supper.is_everyone_fed()
-  expect before_the_chase == :more_to_pour
-}
-
-test "with the pot empty, the outlook needn't wait for the last soup to land" {
-  var supper = played(monday, [[10], [10], [6], [6]])
-  hold_for(edit supper, 4)
-  supper.release()
-  expect (supper.pot, outlook(supper)) == (0, :enough_on_its_way)
-
-  supper = played(monday, [[7], [7], [14]])
-  hold_for(edit supper, 8)
-  supper.release()
-  expect (supper.pot, outlook(supper)) == (0, :too_little_left)
-}
-
-test "froth that's still being held isn't counted as on its way" {
-  var supper = played(monday, [[7], [7]])
-  hold_for(edit supper, 4)
-  expect outlook(supper) == :more_to_pour
-  supper.release()
-  expect outlook(supper) == :enough_on_its_way
-}
-
-type PourSize = Int where 1 <= it <= 10
-
-// Each pour is followed by a pause of so many ticks.
-fn after(night: Night, pours: [(PourSize, u8)]) -> Supper {
-  var supper = Supper(night)
-  for (size, pause) in pours {
-    hold_for(edit supper, size)
-    supper.release()
-    pass(edit supper, pause)
-  }
-
-  supper
-}
-
 test "what's forecast at the moment of letting go is what happens" (
   day: Day,
   guest: GuestNumber,
@@ -126,101 +18,10 @@ test "what's forecast at the moment of letting go is what happens" (
   last: PourSize,
 ) {
   night = each(day.night(), guests.night_for(guest))
-  var supper = after(night, pours)
+  var supper = after_pours(night, pours)
   hold_for(edit supper, last)
   forecast = outcome(supper)
   supper.release()
   let_settle(edit supper)
   expect supper.stairway.rests == forecast.rests
-}
-
-fn from_pour_in_library(stairway: Stairway, pour: Int) -> Int {
-  stairway.rests.count(rest => rest.pour == pour and rest.place is :library(_))
-}
-
-// A safe size puts none of its own soup in the library, and leaves that no wetter than it would be.
-fn expect_honest_warnings(take supper: Supper) {
-  (wet_anyway, pour) = (outcome(supper).in_library(), supper.stairway.pours.size)
-  supper.press()
-  warned = wet_sizes(supper)
-  while supper.lid.is_down() {
-    if not warned.has(supper.froth()) {
-      ending = outcome(supper)
-      expect from_pour_in_library(ending, pour) == 0
-      expect ending.in_library() <= wet_anyway
-    }
-
-    supper.tick()
-  }
-}
-
-test "no size that's shown as safe wets the library, whenever it's let go" (
-  day: Day,
-  guest: GuestNumber,
-  pours: [(PourSize, u8); 2],
-) {
-  night = each(day.night(), guests.night_for(guest))
-  expect_honest_warnings(after(night, pours))
-}
-
-// Generated suppers seldom get here, since it takes full bowls or the largest pours.
-test "that's so too whenever soup is already on its way to the library" {
-  set_time_limit(2m)
-  var tried = Set<NightId>()
-  for night in week {
-    for size in 1..=night.lid_limit {
-      var supper = played(night, [[5], [5], [5]])
-      hold_for(edit supper, size)
-      supper.release()
-      if outcome(supper).in_library() == supper.stairway.in_library() { continue }
-      tried.add(night.id)
-      expect_honest_warnings(supper)
-    }
-  }
-
-  expect tried.has(friday.id) and tried.has(saturday.id)
-}
-
-test "a size is unsafe even if only a moment in the middle of its time wets the library" {
-  expect_honest_warnings(after(wednesday, [(4, 0), (4, 0)]))
-}
-
-// The prospects, found by really letting go at every tick of the hold and waiting.
-fn tried_prospects(take supper: Supper) -> List<Prospect> {
-  var endings = Map<Size, List<Stairway>>(), untouched = copy supper
-  untouched.simmer_down()
-  let_settle(edit untouched)
-  while supper.lid.is_down() {
-    var tried = copy supper
-    tried.release()
-    let_settle(edit tried)
-    endings.get_or_insert(supper.froth(), []).push(tried.stairway)
-    supper.tick()
-  }
-
-  pour = untouched.stairway.pours.size
-  endings.map((size, all) => Prospect {
-    size,
-    places: all[all.size / 2].places_of(pour),
-    wets_library: all.any(it => it.in_library() > untouched.stairway.in_library())
-      or all.any(it => from_pour_in_library(it, pour) > 0),
-  })
-}
-
-test "a prospect warns just when it should, and shows a release in the middle of its time" {
-  // In the first, soup that's already poured is bound for the library. In the others, a few ticks
-  // decide whether a trickle is overtaken.
-  for (night, size, pause) in [
-    (monday, 12, 0),
-    (thursday, 4, 0),
-    (thursday, 4, 65),
-    (wednesday, 6, 5),
-  ] {
-    var supper = played(night, [])
-    hold_for(edit supper, size)
-    supper.release()
-    pass(edit supper, pause)
-    supper.press()
-    expect prospects(supper) == tried_prospects(supper)
-  }
 }

@@ -2,10 +2,10 @@
 // any change to what's drawn here, or to its order, gives the numbers other nights.
 import random { Rng }
 import ./following { always_wins }
-import ./forecast { prospects }
 import ./fork { Shape }
 import ./lid { longest_hold, ticks_a_ladleful }
 import ./night { GuestNumber, Night }
+import ./prospects { prospects_for }
 import ./recipe { Step, sizes_in, usual_longest_pause }
 import ./stairway { Stairway }
 import ./supper { Supper }
@@ -44,7 +44,7 @@ fn passes_inspection(night: Night, number: GuestNumber) -> Bool {
 
 // What reaches the dragon doesn't depend on the bowls, so the opening gauge speaks for every pour.
 fn has_right_gauge(night: Night, number: GuestNumber) -> Bool {
-  gauge = prospects(Supper(night))
+  gauge = prospects_for(Supper(night))
   gauge.any(it => it.wets_library)
     and not (takes_a_chase(number) and gauge.any(it => it.places.has(:bowl(:dragon))))
 }

@@ -2,9 +2,10 @@
 // clock for the lid, and follows each ladleful by itself. It shares only the tables of sizes and
 // shapes with the game, and mustn't call any of its rules.
 import random
-import ./forecast
 import ./guests
+import ./leaving
 import ./night { GuestNumber, Night }
+import ./outlook { outlook_for }
 import ./playing { week }
 import ./stairway { Place }
 import ./supper { Supper }
@@ -206,11 +207,11 @@ fn expect_agreement(night: Night, turns: [Turn]) -> Supper {
 }
 
 fn expect_same_on_leaving(supper: Supper, model: Model) {
-  stars = forecast.stars_on_leaving(supper)
+  stars = leaving.stars_on_leaving(supper)
   expect stars == model.stars_on_leaving()
 
   // A player who's told that there's enough for everyone can always leave with a star.
-  expect (stars > 0) == (forecast.outlook(supper) == :enough_on_its_way)
+  expect (stars > 0) == (outlook_for(supper) == :enough_on_its_way)
 }
 
 fn expect_same_ending(supper: Supper, model: Model) {

@@ -52,6 +52,20 @@ pub fn play(edit supper: Supper, groups: [List<Size>]) {
   }
 }
 
+pub type PourSize = Int where 1 <= it <= 10
+
+// Each pour is followed by a pause of so many ticks.
+pub fn after_pours(night: Night, pours: [(PourSize, u8)]) -> Supper {
+  var supper = Supper(night)
+  for (size, pause) in pours {
+    hold_for(edit supper, size)
+    supper.release()
+    pass(edit supper, pause)
+  }
+
+  supper
+}
+
 // How a player times a step. Each size is let go `late` ticks into its time, but the lid's largest
 // is let go `late_at_limit` ticks into its own, which is longer. `pause` comes before a chaser.
 pub data Timing { late: Int, late_at_limit: Int, pause: Int }

@@ -1,8 +1,8 @@
 // Tries a recipe in every way that a player could time it, by the game's own rules.
 import ./following { after_ticks, always_wins, can_follow, can_let_go, gets_to, is_never_stuck }
-import ./forecast { outlook }
 import ./moves { after_waiting, pressed, released, waited_out }
 import ./night { Night }
+import ./outlook { outlook_for }
 import ./recipe { Step, sizes_in, usual_longest_pause }
 import ./supper { Supper }
 
@@ -47,7 +47,7 @@ fn after_step(supper: Supper, step: Step, longest_pause: Size) -> List<Supper>? 
       leading = try after_pour([supper], first)
 
       // Otherwise the page would hurry its clock, and the pause would be longer.
-      if leading.any(it => outlook(it) != :more_to_pour) { return none }
+      if leading.any(it => outlook_for(it) != :more_to_pour) { return none }
       after_pour(after_pause(leading, longest_pause), second)
     }
   }
