@@ -1,11 +1,13 @@
 // Lid on the Cauldron. This file lays out the page, and routes its keys.
 import widgets/tabs
 import widgets/tooltips
+import ./commands
 import ./controls { Advice, Figures, HoldButton }
 import ./cookbook { Recipe }
 import ./double_clicks
 import ./game
 import ./gauge { Gauge }
+import ./help { Help }
 import ./orders { Orders }
 import ./picker { Picker }
 import ./report { Account, Verdict }
@@ -16,14 +18,14 @@ import ./week { Story, Week }
 // During play, Space holds the lid whatever has the focus. At other times it presses buttons as
 // usual, unless it's still down from the last pour.
 fn is_for_lid(event: KeyEvent) -> Bool {
-  event.key == " " and not toolbar.shows_help and (event.repeat or not game.supper.is_over())
+  event.key == " " and not help.is_open and (event.repeat or not game.supper.is_over())
 }
 
 // A key that's let go in the number's field may have been pressed elsewhere, so only presses are
 // left to that.
 fn key_down(event: KeyEvent) {
   if event.in_text_field { return }
-  if is_for_lid(event) { controls.key_down(event) } else { toolbar.key_down(event) }
+  if is_for_lid(event) { controls.key_down(event) } else { commands.key_down(event) }
 }
 
 // An upright screen scrolls the whole page, and any other just the desk that the gauge is on.
@@ -56,6 +58,7 @@ view Page() {
     <header>
       <h1>"Lid on the Cauldron"</h1>
       <Toolbar/>
+      if help.is_open { <Help/> }
     </header>
     <Week/>
     if not game.supper.is_over() { <Story night={game.supper.night()}/> }

@@ -4,12 +4,12 @@ import icons { Icon }
 import extra/data_table
 import ./art/colors { library_color, moat_color, place_color }
 import ./game
+import ./help
 import ./picker
 import ./rules/stairway { Place }
 import ./rules/supper { Supper }
 import ./rules/tally
 import ./saved
-import ./toolbar
 import ./words
 
 // The pour that the tower is showing by itself. Otherwise it shows them all.
@@ -30,7 +30,7 @@ pub view Verdict(supper: Supper) {
 
   // Nothing behind the help can take the focus, so this waits for that to close.
   task announce {
-    run while not toolbar.shows_help
+    run while not help.is_open
 
     if @is_announced { return }
     @is_announced = true

@@ -13,11 +13,19 @@ pub fn note(night: NightId, stars: Stars) { @record_slot.change(it => it.note(ni
 pub data Settings { has_sound: Bool = true, is_slow: Bool = false, is_fast: Bool = false }
 Settings is Json
 
+pub type Setting = sound | slow_motion | fast_soup
+
+pub fn Settings.switch(self, setting: Setting) -> edit Bool {
+  match setting {
+    :sound => @has_sound
+    :slow_motion => @is_slow
+    :fast_soup => @is_fast
+  }
+}
+
 live settings_slot = storage.slot("settings", Settings {})
 pub live settings = @settings_slot.value
 
-pub fn toggle_sound() { @settings_slot.change(it => it.has_sound = not it.has_sound) }
-
-pub fn toggle_slow_motion() { @settings_slot.change(it => it.is_slow = not it.is_slow) }
-
-pub fn toggle_fast_soup() { @settings_slot.change(it => it.is_fast = not it.is_fast) }
+pub fn toggle(setting: Setting) {
+  @settings_slot.change(it => it.switch(setting) = not it.switch(setting))
+}
