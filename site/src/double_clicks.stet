@@ -8,26 +8,33 @@ const farthest_slip = 30.0
 
 data Click { spot: Point, time_ms: F64 }
 
-// This is none once a key has been pressed, since whatever happens next is the key's doing.
-var latest: Click? = none
+// The last click or tap, unless a key has been pressed since. If the page changes now, this click
+// is what changed it.
+var click_since_last_key: Click? = none
 
-var changed_the_page: Click? = none
+// The last click or tap that closed the help or started a supper.
+var page_changing_click: Click? = none
 
 // A pointer is lifted just before its click is acted on.
 pub fn note_click(event: PointerEvent) {
-  @latest = Click { spot: position(event), time_ms: event.time_stamp }
+  @click_since_last_key = Click { spot: position(event), time_ms: event.time_stamp }
 }
 
-// A handler would miss the keys that are pressed in the help, and hear others after their control.
-task note_keys { document.on_keydown(_ => @latest = none, capture: true) }
+// A key can change the page too, and an earlier click mustn't be blamed for that. So every key has
+// to be heard before it takes effect, which takes a capturing listener on the document. An
+// `on.keydown` on the page wouldn't hear a key in the help, and would hear an arrow key on the tabs
+// only after it had started a supper.
+task forget_click_on_any_key {
+  document.on_keydown(_ => @click_since_last_key = none, capture: true)
+}
 
 // Call this as the help closes or a supper starts, whatever the cause.
 pub fn note_page_change() {
-  if @latest is some(click) { @changed_the_page = click }
+  if @click_since_last_key is some(click) { @page_changing_click = click }
 }
 
 pub fn is_stray(press: PointerEvent) -> Bool {
-  click = @changed_the_page else return false
+  click = @page_changing_click else return false
   press.time_stamp - click.time_ms <= longest_gap_ms
     and click.spot.distance_to(position(press)) <= farthest_slip
 }
