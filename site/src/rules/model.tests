@@ -18,14 +18,14 @@ data Wave { soup: List<Ladleful>, speed: Int, distance: Int = 0 }
 data Landed { pour: Int, place: Place, trail: List<Landing> }
 
 // `held` is how many ticks the lid has been down, and `flight` is how many it will still be off.
-// `early` has the pours that were let go before the stairs had cleared.
+// `on_busy_stairs` has the pours that were let go before the stairs had cleared.
 data Model {
   night: Night,
   pot: Int,
   held: Int? = none,
   flight: Int = 0,
   pours: Int = 0,
-  early: List<Int> = [],
+  on_busy_stairs: List<Int> = [],
   stairs: List<List<Wave>> = List.filled(9, List<Wave>()),
   landed: List<Landed> = [],
 }
@@ -51,7 +51,7 @@ fn Model.press(edit self) {
 
 fn Model.release(edit self) {
   if @held is none { return }
-  if @stairs.any(waves => not waves.is_empty()) { @early.push(@pours) }
+  if @stairs.any(waves => not waves.is_empty()) { @on_busy_stairs.push(@pours) }
   soup = @lift_froth()
   @send(soup, :cat, steady_speed(soup.size, :cat))
 }
@@ -217,7 +217,7 @@ fn expect_same_on_leaving(supper: Supper, model: Model) {
 fn expect_same_ending(supper: Supper, model: Model) {
   expect supper.is_over() == (model.pot == 0 or model.is_fed())
   expect (Int(supper.stars()), supper.stairway.pours.size) == (model.stars(), model.pours)
-  expect supper.early_pours == model.early
+  expect supper.pours_on_busy_stairs == model.on_busy_stairs
   for landing in Landing.all { expect supper.still_wants(landing) == model.room(landing) }
   for it in model.landed {
     alike = model.landed.count(other => other == it)

@@ -20,12 +20,9 @@ pub fn Step.sizes(self) -> List<Size> {
 // The size of each pour, in order.
 pub fn sizes_in(steps: [Step]) -> List<Size> { steps.flat_map(step => step.sizes()) }
 
-pub fn pours_in(steps: [Step]) -> Int {
-  steps.sum(step => if step is :pour(_) { 1 } else { 2 })
-}
-
-// `on_step` has the step's position in the recipe, and those of its sizes that are still to pour.
-pub type Progress = on_step(Int, List<Size>) | finished | strayed
+// A player's place in a recipe. `on_step` has the step's position, and how many of its pours have
+// been made. That's 0 as the step begins, and 1 in the middle of a chase.
+pub type Progress = on_step(Int, Int) | finished | strayed
 
 pub fn progress(supper: Supper) -> Progress {
   spec all = sizes_in(supper.night().recipe)
@@ -38,18 +35,10 @@ pub fn progress(supper: Supper) -> Progress {
   claim (result == :strayed) == not is_followed
   claim (result == :finished) == (is_followed and poured == all)
 
-  // Pouring just those sizes, in that order, ends a step, and no other step has to end first.
-  claim if result is :on_step(at, sizes) {
-    0 <= at < supper.night().recipe.size
-      and not sizes.is_empty()
-      and poured + sizes == sizes_in(supper.night().recipe[..at + 1])
-      and poured.size >= sizes_in(supper.night().recipe[..at]).size
-  }
-
-  // So the count of pours falls within that step.
-  claim if result is :on_step(at, sizes) {
-    poured.size + sizes.size == pours_in(supper.night().recipe[..at + 1])
-      and poured.size >= pours_in(supper.night().recipe[..at])
+  // The pours so far are all of the steps before this one, and some of this one but not all.
+  claim if result is :on_step(at, made) {
+    is_place(supper.night().recipe, at, made)
+      and poured == sizes_before(supper.night().recipe, at, made)
   }
 
   (steps, pours) = (supper.night().recipe, supper.stairway.pours)
@@ -57,9 +46,39 @@ pub fn progress(supper: Supper) -> Progress {
     return :strayed
   }
 
-  for at in 0..steps.size {
-    sizes = sizes_in(steps[..at + 1])
-    if sizes.size > pours.size { return :on_step(at, sizes[pours.size..]) }
+  place_after(steps, pours.size)
+}
+
+spec fn is_place(steps: [Step], at: Int, made: Int) -> Bool {
+  0 <= at < steps.size and 0 <= made < steps[at].sizes().size
+}
+
+// The sizes that a player at that place has poured.
+spec fn sizes_before(steps: [Step], at: Int, made: Int) -> [Size] {
+  require is_place(steps, at, made)
+
+  steps[..at].flat_map(step => step.sizes()) + steps[at].sizes()[..made]
+}
+
+// The place of a player who has made this many of the recipe's pours.
+fn place_after(steps: [Step], pours: Size) -> Progress {
+  spec all = steps.flat_map(step => step.sizes())
+  claim result != :strayed and (result == :finished) == (pours >= all.size)
+  claim if result is :on_step(at, made) {
+    is_place(steps, at, made) and sizes_before(steps, at, made) == all[..pours]
+  }
+
+  // No step's beginning is missed.
+  claim (result is :on_step(_, 0))
+    == any at in 0..steps.size { sizes_before(steps, at, 0).size == pours }
+
+  var made = pours
+  for at, step in steps {
+    invariant steps[..at].flat_map(it => it.sizes()).size + made == pours
+
+    in_step = step.sizes().size
+    if made < in_step { return :on_step(at, made) }
+    made -= in_step
   }
 
   :finished
@@ -68,17 +87,7 @@ pub fn progress(supper: Supper) -> Progress {
 // Whether a step's first pour was let go with soup still on the stairs, by a player who hasn't left
 // the recipe.
 pub fn has_step_too_soon(supper: Supper) -> Bool {
+  steps = supper.night().recipe
   progress(supper) != :strayed
-    and supper.early_pours.any(pour => begins_step(supper.night().recipe, pour))
-}
-
-// Whether the pour that has this number is the first of a step.
-pub fn begins_step(steps: [Step], pour: Int) -> Bool {
-  claim result == any at in 0..steps.size { pours_in(steps[..at]) == pour }
-
-  for at in 0..steps.size {
-    if pours_in(steps[..at]) == pour { return true }
-  }
-
-  false
+    and supper.pours_on_busy_stairs.any(pour => place_after(steps, pour) is :on_step(_, 0))
 }

@@ -4,10 +4,10 @@ fn progress_on_thursday(groups: List<List<Size>>) -> Progress { progress(played(
 
 // Thursday's recipe is 9, and then twice 3 chased by 10.
 test progress_on_thursday {
-  []                               => :on_step(0, [9])
-  [[9]]                            => :on_step(1, [3, 10])
-  [[9], [3]]                       => :on_step(1, [10])
-  [[9], [3], [10]]                 => :on_step(2, [3, 10])
+  []                               => :on_step(0, 0)
+  [[9]]                            => :on_step(1, 0)
+  [[9], [3]]                       => :on_step(1, 1)
+  [[9], [3], [10]]                 => :on_step(2, 0)
   [[9], [3, 10], [3, 10]]          => :finished
   [[9], [3], [10], [3], [10], [1]] => :strayed
   [[8]]                            => :strayed

@@ -7,13 +7,13 @@ import ./surge { ladlefuls_in }
 import ./tower { Landing }
 import ./ways
 
-// Froth counts as part of the `pot` until it leaves. `early_pours` has the number of each pour that
-// was let go with soup still on the stairs.
+// Froth counts as part of the `pot` until it leaves. `pours_on_busy_stairs` has the number of each
+// pour that was let go with soup still on the stairs, as a chaser is meant to be.
 pub type Supper {
   pub readonly pot: Size,
   pub readonly lid: Lid,
   pub readonly stairway: Stairway,
-  pub readonly early_pours: List<Int> = [],
+  pub readonly pours_on_busy_stairs: List<Int> = [],
 }
   // Every ladleful that the night began with is in the pot, on the stairs or at rest.
   claim @pot + ladlefuls_in(@stairway.surges) + @stairway.rests.size == @stairway.night.pot
@@ -21,8 +21,8 @@ pub type Supper {
   claim if @lid.is_down() { @pot > 0 and not is_fed(@stairway) }
   claim @lid.is_on_time(@stairway.night.lid_limit)
   claim every method { keeps_the_past(old @stairway, @stairway) }
-  claim every pour in @early_pours { 0 <= pour < @stairway.pours.size }
-  claim every method except [release] { @early_pours == old @early_pours }
+  claim every pour in @pours_on_busy_stairs { 0 <= pour < @stairway.pours.size }
+  claim every method except [release] { @pours_on_busy_stairs == old @pours_on_busy_stairs }
   // Only the passing of time can rattle the lid, take it off or put soup on the rafters.
   claim every method except [tick] { @lid == old @lid or @lid is :resting | :held(0) }
   claim every method except [tick] {
@@ -104,14 +104,14 @@ pub fn Supper.release(edit self) {
   }
 
   claim if old @lid.is_down() and not old @stairway.surges.is_empty() {
-    @early_pours == old @early_pours + [old @stairway.pours.size]
+    @pours_on_busy_stairs == old @pours_on_busy_stairs + [old @stairway.pours.size]
   } else {
-    @early_pours == old @early_pours
+    @pours_on_busy_stairs == old @pours_on_busy_stairs
   }
 
   if not @lid.is_down() { return }
   froth = @froth()
-  if not @stairway.is_still() { @early_pours.push(@stairway.pours.size) }
+  if not @stairway.is_still() { @pours_on_busy_stairs.push(@stairway.pours.size) }
   @stairway.pour(froth)
   @pot -= froth
   @lid = :resting
