@@ -85,6 +85,7 @@ export async function openGame(test, prepare = () => {}) {
     frames: count => tab.run(count => runFrames(count), count),
     texts: selector =>
       tab.run(it => [...document.querySelectorAll(it)].map(found => found.textContent), selector),
+    click: selector => tab.run(it => document.querySelector(it).click(), selector),
     resize: (width, height, deviceScaleFactor = 1) =>
       tab.send("Emulation.setDeviceMetricsOverride", {
         width, height, deviceScaleFactor, mobile: false,

@@ -21,12 +21,10 @@ function setTheme(tab, theme) {
   })
 }
 
-const click = (tab, selector) => tab.run(it => document.querySelector(it).click(), selector)
-
 async function openWithOneStar(t) {
   const tab = await openGame(t, () => localStorage.setItem("record", `{"best":{"monday":1}}`))
   await tab.resize(860, 800, 2)
-  await click(tab, "[role=tab]:nth-child(1)")
+  await tab.click("[role=tab]:nth-child(1)")
 
   // No theme changes the tower, which makes a screenshot much slower.
   await tab.run(() => document.querySelectorAll("canvas").forEach(it => it.style.opacity = 0))
@@ -109,12 +107,12 @@ for (const theme of contrastThemes) {
     const tab = await openWithOneStar(t)
     await setTheme(tab, theme)
     for (const night of [2, 1]) {
-      await click(tab, `[role=tab]:nth-child(${night})`)
+      await tab.click(`[role=tab]:nth-child(${night})`)
       const [monday, tuesday] = await pictures(tab, ".week .stars")
       assert.deepEqual([starsIn(monday), starsIn(tuesday)], ["★☆☆", "☆☆☆"])
     }
 
-    await click(tab, "[role=tab]:last-child")
+    await tab.click("[role=tab]:last-child")
     assert.deepEqual((await pictures(tab, ".story .stars")).map(starsIn), ["☆☆☆"])
   })
 
@@ -149,7 +147,7 @@ for (const theme of contrastThemes) {
     const [slow, fast, sound] = switches.map(picture => middle(picture[8]))
     assert.ok(slow === fast && contrast([fast, sound]) >= 3)
 
-    await click(tab, ".recipe button")
+    await tab.click(".recipe button")
     await tab.hold(4)
     const sizes = (await pictures(tab, ".gauge .size")).map(picture => middle(picture)[8])
     assert.ok(contrast([sizes[3], sizes[4]]) >= 3, "the size that's been reached stands out")
@@ -161,7 +159,7 @@ for (const theme of contrastThemes) {
 // Plays through each kind of thing that the page shows, and stops to `look` at it.
 async function tour(tab, look) {
   await tab.resize(400, 1200)
-  await click(tab, ".recipe button")
+  await tab.click(".recipe button")
   await look("the first visit")
   await tab.pour(7)
   await tab.hold(4)
@@ -174,15 +172,15 @@ async function tour(tab, look) {
   for (const size of [7, 4, 6]) await tab.pour(size)
   await look("an empty pot")
   await tab.frames(100)
-  await click(tab, ".trace")
+  await tab.click(".trace")
   await look("the verdict")
 
-  await click(tab, "[role=tab]:last-child")
-  await click(tab, ".recipe button")
+  await tab.click("[role=tab]:last-child")
+  await tab.click(".recipe button")
   for (const size of [5, 3]) await tab.pour(size)
-  await click(tab, ".picker button")
+  await tab.click(".picker button")
   await look("a step that came too soon, and a number that's refused")
-  await click(tab, "[aria-label='How to play']")
+  await tab.click("[aria-label='How to play']")
   await look("the help")
 }
 

@@ -264,7 +264,7 @@ test("however the sound is switched off, nothing is heard until it's back on", l
   const tab = await openGame(t, listen)
   const switches = {
     key: () => tab.press("m"),
-    button: () => tab.run(() => document.querySelector("[aria-label=Sound]").click()),
+    button: () => tab.click("[aria-label=Sound]"),
     "another tab": () => tab.run(() => {
       const newValue = JSON.stringify({ has_sound: false })
       localStorage.setItem("settings", newValue)
@@ -300,7 +300,6 @@ test("starting over silences the old supper's splashes", limits, async t => {
 
 test("however a supper is left, only the new one is heard", limits, async t => {
   const tab = await openGame(t, listen)
-  const click = selector => tab.run(it => document.querySelector(it).click(), selector)
 
   // The last two buttons are in the report, so those suppers have to empty the pot.
   const ways = [
@@ -314,10 +313,10 @@ test("however a supper is left, only the new one is heard", limits, async t => {
   for (const [button, sizes] of ways) {
     await startSplashing(tab, sizes)
     while ((await tab.texts(button)).length === 0) await tab.frames(1)
-    await click(button)
+    await tab.click(button)
     await sleep(300)
     assert.ok(!await isHeardWithin(tab, 1000), button)
-    await click("[role=tab]:first-child")
+    await tab.click("[role=tab]:first-child")
   }
 
   await startSplashing(tab)
@@ -326,7 +325,7 @@ test("however a supper is left, only the new one is heard", limits, async t => {
 // The processor's time is measured, since a busy machine would stretch the clock's.
 test("every guest night starts without a noticeable wait", { timeout: 300_000 }, async t => {
   const tab = await openGame(t)
-  await tab.run(() => document.querySelector("[role=tab]:last-child").click())
+  await tab.click("[role=tab]:last-child")
   await tab.send("Performance.enable", { timeDomain: "threadTicks" })
   const scriptSeconds = async () =>
     (await tab.send("Performance.getMetrics")).metrics.find(it => it.name === "TaskDuration").value

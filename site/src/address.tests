@@ -1,7 +1,7 @@
 import test_tabs { BrowserTab, css, open_tab }
 import ./player {
   choose, choose_guests, figures, follow_recipe, let_stairs_clear, open_game, orders, recipe_steps,
-  title,
+  title, verdict_shown,
 }
 
 with test_tabs
@@ -62,7 +62,7 @@ fn expect_win_by_chase(number: GuestNumber, pause: Duration) -> List<Text> {
   expect not night_shown(tab).any(it => it.starts_with("Pour ") and it.contains("Dragon"))
   follow_recipe(tab, pause: pause)
   let_stairs_clear(tab)
-  expect tab.texts(css("#verdict")) == ["A perfect supper!"]
+  expect verdict_shown(tab) == ["A perfect supper!"]
   expect tab.is_visible("in {tab.count(css(".pours .trace")) + 1} pours or fewer")
   left = tab.texts(css(".totals .amount:last-child b"))[0].to_int() else 0
   expect tab.has_text(css(".totals .amount:last-child"), "Still in the pot") and 4 <= left <= 12

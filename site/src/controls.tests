@@ -1,5 +1,5 @@
 import test_tabs { BrowserTab, css, role, wait }
-import ./player { figures, open_game, pour, time_for }
+import ./player { empty_the_pot, figures, open_game, pour, time_for }
 
 with test_tabs
 
@@ -152,7 +152,7 @@ test "a page that stalls can't skip the rattle" {
 
 test "the button is dimmed when the pot is empty, and holding it does nothing" {
   tab = open_game()
-  for size in [14, 14, 8] { pour(tab, size) }
+  empty_the_pot(tab)
   expect tab.texts(css("#hold[aria-disabled=true]")) == ["The pot is empty"]
   pour(tab, 2)
   expect figures(tab) == ["0", "3 / par 4", "Dry"]

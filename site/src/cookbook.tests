@@ -1,7 +1,7 @@
 import test_tabs { BrowserTab, css, wait }
 import ./player {
-  choose, figures, follow_recipe, let_stairs_clear, marks, open_game, orders, pour, recipe_steps,
-  serve, time_for, week_of_stars,
+  choose, figures, follow_recipe, guests_stars, let_stairs_clear, marks, open_game, orders, pour,
+  recipe_steps, serve, time_for, verdict_shown, week_of_stars, whole_pot,
 }
 
 with test_tabs
@@ -61,7 +61,7 @@ test "both sizes of a chase are marked in order, and a blown lid isn't taken for
 test "the recipe can be asked for at the verdict, and is still shown for the next try" {
   set_time_limit(2m)
   tab = open_game()
-  serve(tab, [14, 14, 8])
+  serve(tab, whole_pot)
   tab.click("Show the recipe")
   expect guidance_shown(tab) == ["Start over to follow the recipe."]
   tab.click("Cook it again")
@@ -78,7 +78,7 @@ test "Sunday's recipe earns three stars on the page, with half a second's pause 
   tab.click("Show the recipe")
   follow_recipe(tab, pause: 500ms)
   let_stairs_clear(tab)
-  expect tab.texts(css("#verdict")) == ["A perfect supper!"]
+  expect verdict_shown(tab) == ["A perfect supper!"]
   expect tab.texts(css(".pours td:nth-child(2)"))
     == ["11", "9", "8", "6", "3", "12", "8", "3", "12"]
 }
@@ -121,7 +121,7 @@ test "the next size says to wait until the stairs clear, and a player who does s
     let_stairs_clear(tab)
   }
 
-  expect week_of_stars(tab)[7] == "Guests, 3 stars" and not says_too_soon(tab)
+  expect guests_stars(tab) == "Guests, 3 stars" and not says_too_soon(tab)
   expect tab.texts(css(".totals li")) == ["Bowls 25", "Still in the pot 9"]
 }
 

@@ -1,7 +1,8 @@
 import test_tabs { BrowserTab, css, wait }
 import ./art/point { Point, at }
 import ./player {
-  choose_guests, figures, number_field, open_game, open_on_touch_screen, pour, serve,
+  choose_guests, empty_the_pot, figures, guests_tab, let_stairs_clear, number_field, open_game,
+  open_on_touch_screen, pour, serve, tab_of, verdict_shown,
 }
 
 with test_tabs
@@ -60,7 +61,7 @@ test "a double tap on a verdict's button pours nothing, and Space holds the lid 
   tab.resize(360, 553)
   for size in [7, 6] { pour(tab, size) }
   serve(tab, [5])
-  expect tab.texts(css("#verdict")) == ["A perfect supper!"]
+  expect verdict_shown(tab) == ["A perfect supper!"]
 
   // The big button comes up just under this one's foot, and the second tap is a little lower.
   foot = spot_of(tab, button) + at(0.0, 18.0)
@@ -85,7 +86,11 @@ fn aim(tab: BrowserTab, way: Way) -> Point {
 
   tab.resize(width, height)
   if way is :help_button | :outside_help { tab.click("How to play") }
-  if way is :again | :onward { empty_the_pot(tab) }
+  if way is :again | :onward {
+    empty_the_pot(tab)
+    let_stairs_clear(tab)
+  }
+
   if way == :number {
     choose_guests(tab)
     tab.type(number_field, "2")
@@ -96,17 +101,12 @@ fn aim(tab: BrowserTab, way: Way) -> Point {
     :help_button => spot_of(tab, "Back to the soup")
     :outside_help => at(100.0, 100.0)
     :start_over => spot_of(tab, "Start over") + at(0.0, 12.0)
-    :weekday => spot_of(tab, css("[role=tab]:nth-child(2)")) + at(0.0, 15.0)
-    :guests => spot_of(tab, css("[role=tab]:nth-child(8)")) + at(0.0, 15.0)
+    :weekday => spot_of(tab, css(tab_of(:tuesday))) + at(0.0, 15.0)
+    :guests => spot_of(tab, css(guests_tab)) + at(0.0, 15.0)
     :number => spot_of(tab, "Go") + at(-10.0, 14.0)
     :again => spot_of(tab, "Cook it again") + at(0.0, 18.0)
     :onward => spot_of(tab, "On to Tuesday") + at(0.0, 18.0)
   }
-}
-
-fn empty_the_pot(tab: BrowserTab) {
-  for size in [14, 14] { pour(tab, size) }
-  serve(tab, [8])
 }
 
 test "whichever click closes the help or starts a supper, just a press near it and soon is ignored" {
@@ -133,7 +133,7 @@ test "a click that does neither, or a key that does either, costs no press" {
   device = each(Device.all)
   tab = open_game()
   tab.resize(360, 553)
-  monday = spot_of(tab, css("[role=tab]:nth-child(1)")) + at(0.0, 15.0)
+  monday = spot_of(tab, css(tab_of(:monday))) + at(0.0, 15.0)
   _ = click_at(tab, device, monday)
   expect click_at(tab, device, monday + at(0.0, 25.0))
 

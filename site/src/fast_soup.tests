@@ -2,8 +2,9 @@
 import test_tabs { BrowserTab, css, open_tab, wait }
 import ./art/point { at }
 import ./player {
-  choose, choose_guests, color_in_picture, figures, first_two_nights, follow_recipe,
+  choose, choose_guests, color_in_picture, empty_the_pot, figures, first_two_nights, follow_recipe,
   has_soup_on_stairs, is_soup, let_stairs_clear, number_field, open_game, orders, pour, time_for,
+  verdict_shown,
 }
 
 with test_tabs
@@ -36,8 +37,6 @@ fn expect_stairs_to_clear(tab: BrowserTab, after: Duration, within: Duration) {
   expect not has_soup_on_stairs(tab)
 }
 
-fn verdict(tab: BrowserTab) -> List<Text> { tab.texts(css("#verdict")) }
-
 test "it's off on a first visit, and seven ladlefuls take 7.4 seconds to clear" {
   tab = open_game()
   expect not is_on(tab)
@@ -64,9 +63,9 @@ test "it costs no stars, and the last trickles run at no more than triple speed"
 
   pour(tab, 5)
   wait(2500ms)
-  expect verdict(tab) == []
+  expect verdict_shown(tab) == []
   wait(1500ms)
-  expect verdict(tab) == ["A perfect supper!"]
+  expect verdict_shown(tab) == ["A perfect supper!"]
   expect tab.texts(css(".totals .amount")).last() == "Still in the pot 18"
   expect first_two_nights(tab)[0] == "Monday, 3 stars"
 }
@@ -81,7 +80,7 @@ test "it applies to a guest night that's opened by its address" {
     wait(4500ms)
   }
 
-  expect verdict(tab) == ["A perfect supper!"]
+  expect verdict_shown(tab) == ["A perfect supper!"]
   expect tab.texts(css(".totals .amount")).last() == "Still in the pot 11"
   expect tab.texts(css(".picker .sr-only")) == ["Guest night 42, 3 stars"]
 }
@@ -134,7 +133,7 @@ test "recipes with chases still earn three stars, with half a second's pause in 
   expect tab.has_text(css(".recipe"), "chased by")
   follow_recipe(tab, pause: 500ms)
   let_stairs_clear(tab)
-  expect verdict(tab) == ["A perfect supper!"]
+  expect verdict_shown(tab) == ["A perfect supper!"]
 }
 
 // Two players, of whom just the second has fast soup.
@@ -267,8 +266,8 @@ test "F works while the help is open, and at the verdict" {
   tab.press("f")
   tab.click("Back to the soup")
   expect is_on(tab)
-  for size in [14, 14, 8] { pour(tab, size) }
+  empty_the_pot(tab)
   wait(4s)
   tab.press("f")
-  expect verdict(tab).size == 1 and not is_on(tab)
+  expect verdict_shown(tab).size == 1 and not is_on(tab)
 }

@@ -2,7 +2,8 @@ import random
 import test_tabs { BrowserTab, css, open_tab, wait }
 import ./rules/weekdays { Day }
 import ./player {
-  choose, figures, first_two_nights, open_game, serve, serve_until_soon, time_for, week_of_stars,
+  choose, figures, first_two_nights, guests_stars, lit_stars, open_game, serve, serve_until_soon,
+  tab_of, time_for, week_of_stars,
 }
 
 with test_tabs
@@ -89,6 +90,8 @@ fn leave(tab: BrowserTab, way: Way) {
   }
 }
 
+fn all_stars(tab: BrowserTab) -> List<Text> { week_of_stars(tab) + [guests_stars(tab)] }
+
 // Two players pour the same sizes with no pauses. Then one leaves, at a moment that's drawn, and
 // the other waits. That's done once with the lid at rest, and once during a hold.
 fn expect_leaving_is_like_waiting(night: Day, sizes: [Int], stars: Int, ways: [Way; 2]) {
@@ -117,7 +120,7 @@ fn expect_leaving_is_like_waiting(night: Day, sizes: [Int], stars: Int, ways: [W
 
     expect figures(leaver) == figures(stayer)
     leave(leaver, way)
-    at_once = week_of_stars(leaver)
+    at_once = all_stars(leaver)
     if is_holding {
       // Opening the help calls off a hold.
       stayer.press("?")
@@ -127,9 +130,9 @@ fn expect_leaving_is_like_waiting(night: Day, sizes: [Int], stars: Int, ways: [W
     // The leaver has nothing to watch, and frames are what make this slow.
     leaver.set_frame_rate(1)
     wait(8s)
-    expect stayer.texts(css(".week .stars b"))[Int(night)] == "★".repeat(stars)
-    expect (way, at_once) == (way, week_of_stars(stayer))
-    expect (way, week_of_stars(leaver)) == (way, at_once)
+    expect lit_stars(stayer, tab_of(night)) == "★".repeat(stars)
+    expect (way, at_once) == (way, all_stars(stayer))
+    expect (way, all_stars(leaver)) == (way, at_once)
   }
 }
 

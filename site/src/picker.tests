@@ -1,7 +1,7 @@
 import test_tabs { BrowserTab, css, wait }
 import ./player {
-  choose, choose_guests, figures, follow_recipe, go_to_guest, let_stairs_clear, number_field,
-  open_game, pour, recipe_steps, time_for, title, week_of_stars,
+  choose, choose_guests, figures, follow_recipe, go_to_guest, guests_stars, let_stairs_clear,
+  number_field, open_game, pour, recipe_steps, time_for, title, week_of_stars,
 }
 
 with test_tabs
@@ -12,13 +12,13 @@ test "going to another number keeps the win for the night that's left, and for n
   set_time_limit(2m)
   tab = open_game()
   expect not tab.is_visible(number_field)
-  week = week_of_stars(tab)[..7]
+  week = week_of_stars(tab)
   choose_guests(tab)
   tab.click("Show the recipe")
   follow_recipe(tab)
   go_to_guest(tab, "42")
   expect (title(tab), recipe_steps(tab)) == ("Guest night 42, 0 stars", [])
-  expect week_of_stars(tab) == week + ["Guests, 3 stars"]
+  expect (week_of_stars(tab), guests_stars(tab)) == (week, "Guests, 3 stars")
 
   // The keys are the game's again.
   pour(tab, 3)

@@ -1,6 +1,8 @@
 // Helpers for the tests that play in a browser tab.
 import test_tabs { BrowserTab, TestColor, becomes_true, css, open_blank_tab, open_tab, wait }
-import ./art/point { Point }
+import ./art/point { Point, at }
+import ./art/trails { count_spot }
+import ./rules/stairway { Place }
 import ./rules/weekdays { Day }
 
 pub fn open_game(address: Str = "/") -> BrowserTab {
@@ -31,7 +33,25 @@ pub fn figures(tab: BrowserTab) -> List<Text> { tab.texts(css(".figures dd")) }
 
 pub fn orders(tab: BrowserTab) -> List<Text> { tab.texts(css(".orders li")) }
 
-pub fn week_of_stars(tab: BrowserTab) -> List<Text> { tab.texts(css(".week .sr-only")) }
+// This is empty until the supper is over.
+pub fn verdict_shown(tab: BrowserTab) -> List<Text> { tab.texts(css("#verdict")) }
+
+pub fn tab_of(night: Day) -> Text { "[role=tab]:nth-child({Int(night) + 1})" }
+
+pub const guests_tab = "[role=tab]:last-child"
+
+// How the seven nights' tabs are read out, such as "Monday, 3 stars".
+pub fn week_of_stars(tab: BrowserTab) -> List<Text> {
+  tab.texts(css("[role=tab]:not({guests_tab}) .sr-only"))
+}
+
+// How the Guests tab is read out, such as "Guests, 3 stars".
+pub fn guests_stars(tab: BrowserTab) -> Text { tab.name_of(css(guests_tab)) }
+
+// The stars that are lit on one tab.
+pub fn lit_stars(tab: BrowserTab, night_tab: Str) -> Text {
+  tab.texts(css("{night_tab} .stars b"))[0]
+}
 
 pub fn first_two_nights(tab: BrowserTab) -> List<Text> { week_of_stars(tab)[..2] }
 
@@ -43,16 +63,19 @@ pub fn color_in_picture(tab: BrowserTab, point: Point, canvas: Str = "#action") 
   tab.color_at(css(canvas), x, box.height / 2.0 + (point.y - 530.0) * scale)
 }
 
+// The color at the edge of the count that's drawn for a place, clear of its digits.
+pub fn count_color(tab: BrowserTab, place: Place) -> TestColor {
+  color_in_picture(tab, count_spot(place) + at(0.0, -14.0))
+}
+
 // The faint glow around a surge has the same hue, and doesn't count.
 pub fn is_soup(color: TestColor) -> Bool {
   color.a >= 80 and color.g > 170 and color.g - color.b > 100 and color.g - color.r > 40
 }
 
-pub fn choose(tab: BrowserTab, night: Day) {
-  tab.click(css("[role=tab]:nth-child({Int(night) + 1})"))
-}
+pub fn choose(tab: BrowserTab, night: Day) { tab.click(css(tab_of(night))) }
 
-pub fn choose_guests(tab: BrowserTab) { tab.click(css("[role=tab]:nth-child(8)")) }
+pub fn choose_guests(tab: BrowserTab) { tab.click(css(guests_tab)) }
 
 // The story's heading, as it's read out.
 pub fn title(tab: BrowserTab) -> Text { tab.name_of(css(".story h2")) }
@@ -67,6 +90,14 @@ pub fn serve(tab: BrowserTab, sizes: [Int]) {
     wait(10s)
     tab.set_frame_rate(20)
   }
+}
+
+// These pours use up Monday's pot, and leave its lodgers hungry.
+pub const whole_pot: List<Int> = [14, 14, 8]
+
+// Pours them with no pauses, and stops as the last leaves the cauldron.
+pub fn empty_the_pot(tab: BrowserTab) {
+  for size in whole_pot { pour(tab, size) }
 }
 
 // Lets the stairs clear between pours, but waits only half a second after the last.

@@ -1,14 +1,10 @@
 import test_tabs { BrowserTab, css, wait }
-import ./art/point { at }
-import ./art/trails { count_spot }
 import ./player {
-  color_in_picture, figures, follow_recipe, let_stairs_clear, open_game, pour, recipe_steps, serve,
-  serve_until_soon,
+  count_color, empty_the_pot, figures, follow_recipe, let_stairs_clear, open_game, pour,
+  recipe_steps, serve, serve_until_soon, verdict_shown, whole_pot,
 }
 
 with test_tabs
-
-fn verdict_shown(tab: BrowserTab) -> List<Text> { tab.texts(css("#verdict")) }
 
 test "a supper within par gets three stars, an account of its soup and a way on" {
   set_time_limit(2m)
@@ -115,7 +111,7 @@ test "the tower counts every pour until one is picked, and then only that one" {
 
 fn is_counted(tab: BrowserTab, place: Place) -> Bool {
   wait(100ms)
-  color = color_in_picture(tab, count_spot(place) + at(0.0, -14.0))
+  color = count_color(tab, place)
   "#{color.r.hex(2)}{color.g.hex(2)}{color.b.hex(2)}" == place_color(place)
 }
 
@@ -123,7 +119,7 @@ test "a pour that was picked after one supper isn't still picked after the next"
   set_time_limit(2m)
   tab = open_game()
   for picks_one in [true, false] {
-    for size in [14, 14, 8] { pour(tab, size) }
+    empty_the_pot(tab)
     wait(8s)
     expect tab.attribute("Follow pour 2", "aria-pressed") == "false"
     if picks_one { tab.click("Follow pour 2") }
@@ -173,14 +169,14 @@ test "however the help is closed, the verdict gets the focus just if the supper 
   tab.set_frame_rate(10)
   for i, closing in Closing.all {
     by_key = i % 2 == 1
-    sizes: List<Int> = if i < 3 { [7, 7, 4] } else { [14, 14, 8] }
+    sizes: List<Int> = if i < 3 { [7, 7, 4] } else { whole_pot }
     for size in sizes { pour(tab, size) }
 
     // It's opened before the supper ends, as it ends, and afterwards.
     for ends_now in [false, true, false] {
       opener = open_help(tab, by_key)
       if ends_now {
-        expect tab.count(css("#verdict")) == 0
+        expect verdict_shown(tab) == []
         wait(8s)
       }
 

@@ -1,7 +1,7 @@
 import test_tabs { becomes_true, css, wait }
 import ./player {
-  choose, choose_guests, figures, first_two_nights, follow_recipe, let_stairs_clear, open_game,
-  pour, serve, title, week_of_stars,
+  choose, choose_guests, figures, first_two_nights, follow_recipe, guests_stars, let_stairs_clear,
+  lit_stars, open_game, pour, serve, tab_of, title, verdict_shown, week_of_stars, whole_pot,
 }
 
 with test_tabs
@@ -11,12 +11,12 @@ test "the best result is kept, and the next visit opens on the next night" {
   tab = open_game()
   serve(tab, [7, 7, 4])
   expect first_two_nights(tab) == ["Monday, 3 stars", "Tuesday, 0 stars"]
-  expect tab.texts(css(".week .stars b"))[0] == "★★★"
+  expect lit_stars(tab, tab_of(:monday)) == "★★★"
 
   tab.reload()
   expect tab.texts(css(".story h2")) == ["Mind the gap"]
   choose(tab, :monday)
-  serve(tab, [14, 14, 8])
+  serve(tab, whole_pot)
   expect tab.is_visible("The pot ran dry, and someone’s still hungry")
   expect first_two_nights(tab) == ["Monday, 3 stars", "Tuesday, 0 stars"]
 }
@@ -35,7 +35,7 @@ test "the stars that were earned are saved, under the night that earned them" {
   tab = open_game()
   choose(tab, :tuesday)
   serve(tab, [1, 1, 10, 10, 8, 6])
-  expect tab.texts(css("#verdict")) == ["Supper is served!"]
+  expect verdict_shown(tab) == ["Supper is served!"]
   tab.reload()
   expect first_two_nights(tab) == ["Monday, 0 stars", "Tuesday, 2 stars"]
 }
@@ -62,14 +62,14 @@ test "stars that were saved before there were guests are kept, beside the guests
   expect title(tab) == "The dragon wakes"
   before = week_of_stars(tab)
   expect before[..3] == ["Monday, 3 stars", "Tuesday, 2 stars", "Wednesday, 0 stars"]
-  expect before[7] == "Guests, 0 stars"
+  expect guests_stars(tab) == "Guests, 0 stars"
 
   choose_guests(tab)
   tab.click("Show the recipe")
   follow_recipe(tab)
   let_stairs_clear(tab)
   tab.reload()
-  expect week_of_stars(tab) == before[..7] + ["Guests, 3 stars"]
+  expect (week_of_stars(tab), guests_stars(tab)) == (before, "Guests, 3 stars")
 }
 
 test "the page opens on the first night with under two stars, or else under three, or Monday" {

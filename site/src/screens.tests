@@ -4,7 +4,8 @@ import random
 import test_tabs { BoundingBox, BrowserTab, css, wait }
 import ./rules/weekdays { Day }
 import ./player {
-  choose, choose_guests, go_to_guest, marks, open_game, open_on_touch_screen, pour, serve,
+  choose, choose_guests, empty_the_pot, go_to_guest, guests_tab, let_stairs_clear, lit_stars, marks,
+  open_game, open_on_touch_screen,
 }
 
 with test_tabs
@@ -111,7 +112,7 @@ test "the most crowded guest nights fit them, with the recipe shown and every st
   tab = open_game(address: "/?guest=1")
   all_won = List.filled_by(999, i => "\"guest {i + 1}\":3").join(",")
   tab.store(:local, "record", "\{\"best\":\{{all_won}}}")
-  expect tab.texts(css(".week .stars b"))[7] == "★ 2997"
+  expect lit_stars(tab, guests_tab) == "★ 2997"
   for number in [738, 244, 39] {
     go_to_guest(tab, "{number}")
     tab.click("Show the recipe")
@@ -212,8 +213,8 @@ test "so does each other way of starting a supper, upright or not" {
   tab = open_game()
   resize(tab, screen)
   for button in ["Cook it again", "On to Tuesday"] {
-    for size in [14, 14] { pour(tab, size) }
-    serve(tab, [8])
+    empty_the_pot(tab)
+    let_stairs_clear(tab)
     tab.scroll_by(css("#verdict"), 0.0, 60.0)
     tab.click(button)
     expect (button, is_playable(tab, screen)) == (button, true)

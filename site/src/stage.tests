@@ -1,17 +1,12 @@
 import test_tabs { BrowserTab, TestColor, wait }
 import ./art/layout
 import ./art/point { Point, along, at }
-import ./art/trails { count_spot }
 import ./rules/guests
-import ./rules/stairway { Place }
-import ./player { choose, color_in_picture, go_to_guest, is_soup, open_game, pour, time_for }
+import ./player {
+  choose, color_in_picture, count_color, go_to_guest, is_soup, open_game, pour, time_for,
+}
 
 with test_tabs
-
-// The color at the edge of the count that's drawn for a place, clear of its digits.
-fn count_color(tab: BrowserTab, place: Place) -> TestColor {
-  color_in_picture(tab, count_spot(place) + at(0.0, -14.0))
-}
 
 const toad_green = TestColor { r: 0x6f, g: 0xd6, b: 0x6f, a: 255 }
 const library_red = TestColor { r: 0xff, g: 0x4d, b: 0x4d, a: 255 }

@@ -1,5 +1,7 @@
 import test_tabs { BrowserTab, css, role, wait }
-import ./player { figures, open_game, open_on_touch_screen, orders, pour, serve, time_for }
+import ./player {
+  figures, open_game, open_on_touch_screen, orders, pour, serve, time_for, whole_pot,
+}
 
 with test_tabs
 
@@ -49,7 +51,7 @@ test "opening the help ends a hold without pouring, and Space then works its but
 test "after a supper, Space presses buttons as usual" {
   set_time_limit(2m)
   tab = open_game()
-  serve(tab, [14, 14, 8])
+  serve(tab, whole_pot)
   tab.press_in("On to Tuesday", "space")
   expect figures(tab) == ["54", "0 / par 5", "Dry"]
 }

@@ -1,7 +1,7 @@
 import test_tabs { css, wait }
 import ./player {
-  choose, choose_guests, figures, follow_recipe, let_stairs_clear, open_game, orders, pour,
-  recipe_steps, serve, time_for, title, week_of_stars,
+  choose, choose_guests, figures, follow_recipe, guests_stars, guests_tab, let_stairs_clear,
+  lit_stars, open_game, orders, pour, recipe_steps, serve, time_for, title, week_of_stars,
 }
 
 with test_tabs
@@ -64,7 +64,7 @@ test "Guests opens guest night 1, with its recipe hidden, and its verdict offers
   tab.click("Show the recipe")
   follow_recipe(tab)
   let_stairs_clear(tab)
-  expect week_of_stars(tab)[6..] == ["Sunday, 0 stars", "Guests, 3 stars"]
+  expect week_of_stars(tab).last() == "Sunday, 0 stars" and guests_stars(tab) == "Guests, 3 stars"
   tab.click("On to guest night 2")
   expect (title(tab), recipe_steps(tab)) == ("Guest night 2, 0 stars", [])
 }
@@ -73,7 +73,7 @@ test "Guests and Sunday's verdict both lead to the lowest number with under two 
   set_time_limit(2m)
   tab = open_game()
   tab.store(:local, "record", `{"best":{"guest 1":2,"guest 2":3,"guest 3":1,"guest 999":3}}`)
-  expect tab.texts(css(".week .stars b"))[7] == "★ 9"
+  expect lit_stars(tab, guests_tab) == "★ 9"
   choose_guests(tab)
   expect title(tab) == "Guest night 3, 1 star"
 

@@ -1,7 +1,8 @@
 import ./night { last_guest }
 import ./playing { Timing, followed, is_won_by_recipe, play, played }
 
-// These are worked out from the ticket's words, by playing, and use none of the inspection's code.
+// What README.md says of every guest night. It's checked by playing, with none of the code in
+// `passes_inspection`.
 fn expect_fit_for_guests(number: GuestNumber, night: Night) {
   expect night.id == :guest(number) and night.pot <= 99
   expect Landing.all.count(it => night.appetite(it) > 0) >= 5
