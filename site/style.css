@@ -12,22 +12,26 @@
   --edge: #392c57;
   --cream: #fff4dc;
   --dim: #b9aed3;
-  --soup: #a6f04a;
   --gold: #ffd76a;
   --alarm: #ff5d5d;
+
+  /* These two are the picture's, from src/art/colors.stet. */
+  --soup-rgb: 166 240 74;
+  --library-rgb: 255 77 77;
+  --soup: rgb(var(--soup-rgb));
 }
 
 /* It's always night here, so the page is always `dark`, with violet in place of the look's grays. */
 :root:has(.dark) {
-  --background: #181128;
-  --foreground: #fff4dc;
-  --card: #181128;
+  --background: var(--panel);
+  --foreground: var(--cream);
+  --card: var(--panel);
   --popover: #261c3e;
   --muted: #261c3e;
-  --muted-foreground: #b9aed3;
+  --muted-foreground: var(--dim);
   --secondary: #33275a;
   --accent: #33275a;
-  --border: #392c57;
+  --border: var(--edge);
 }
 
 body { margin: 0; background: var(--panel); }
@@ -115,14 +119,26 @@ h1 {
   .game > header > button { min-height: 2rem; }
   .week [role="tab"] { min-height: 2.375rem; }
 
-  .stage { height: clamp(17rem, 100svh - 24.5rem, 106vw); margin-top: 0.5rem; }
+  /* The title, the tabs, the story, the gauge and the big button are allowed 392 pixels, which is
+     a little more than they need, and the tower takes the rest. It stops shrinking at 272, which is
+     what that leaves of a screen 664 high. It stops growing when its picture, which is 1000 by
+     1060, fills the width. */
+  .stage {
+    --rest-of-game: 24.5rem;
+    --shortest-tower: 17rem;
+    height: clamp(var(--shortest-tower), 100svh - var(--rest-of-game), 106vw);
+    margin-top: 0.5rem;
+  }
+
   .desk { gap: 0.6rem; margin-top: 0.4rem; overflow: visible; }
 
   /* Only here does the page scroll, so only here may a sliding finger lose its hold to that. */
   .stage { touch-action: pan-y pinch-zoom; }
 }
 
-/* Below this height the tower stops shrinking, so the story goes last and the gaps close up. */
+/* Under 664 pixels the tower can't shrink any more, so the story goes last and the gaps close up.
+   That fits screens down to 360 by 553. A query can't use a variable, so 41.49rem stands for just
+   under --shortest-tower plus --rest-of-game, which is 41.5rem, or the README's 664 pixels. */
 @media (orientation: portrait) and (min-width: 360px) and (min-height: 553px)
   and (max-height: 41.49rem) {
   .game {

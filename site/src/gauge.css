@@ -82,13 +82,13 @@ li {
 }
 
 .rattles .size { box-shadow: inset 0 -3px 0 #ffab3d; }
-.unsafe { background: rgb(255 77 77 / 0.14); }
+.unsafe { background: rgb(var(--library-rgb) / 0.14); }
 .unsafe .size { color: #ff9c9c; }
 .passed .dots { opacity: 0.3; }
 .passed .size { background: #3f6b1d; color: var(--cream); }
-[aria-current] { background: rgb(166 240 74 / 0.18); outline: 2px solid var(--soup); }
+[aria-current] { background: rgb(var(--soup-rgb) / 0.18); outline: 2px solid var(--soup); }
 [aria-current] .size { background: var(--soup); color: var(--well); }
-.unsafe[aria-current] { background: rgb(255 77 77 / 0.3); outline-color: var(--alarm); }
+.unsafe[aria-current] { background: rgb(var(--library-rgb) / 0.3); outline-color: var(--alarm); }
 .unsafe[aria-current] .size { background: var(--alarm); }
 
 /* A recipe's mark goes around its size and under it, which leaves all of a warning in view. */

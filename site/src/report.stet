@@ -2,7 +2,7 @@
 import fields
 import icons { Icon }
 import extra/data_table
-import ./art/colors { library_color, moat_color, place_color }
+import ./art/colors { library_color, moat_color, place_color, pot_color, rafters_color, soup_color }
 import ./game
 import ./help
 import ./picker
@@ -93,11 +93,11 @@ view Onward(supper: Supper) {
 
 view Totals(tally: tally.Tally) {
   live parts: List<(Str, Size, Literal)> = [
-    ("Bowls", tally.bowls, "#a6f04a"),
+    ("Bowls", tally.bowls, soup_color),
     ("Library", tally.library, library_color),
     ("Moat", tally.moat, moat_color),
-    ("Rafters", tally.rafters, place_color(:rafters)),
-    ("Still in the pot", tally.pot, "#7a6cb0"),
+    ("Rafters", tally.rafters, rafters_color),
+    ("Still in the pot", tally.pot, pot_color),
   ]
 
   <div class="totals">

@@ -2,11 +2,10 @@
 import browser
 import ../rules/supper { Supper }
 import ../rules/tower { Landing }
-import ./colors { lodger_color }
+import ./colors { lodger_color, soup_color, soup_rgb }
 import ./layout { bowl_spot }
 import ./point { at }
 import ./shapes { Pen, block, fill, glow, ink, placed, stroke, write }
-import ./soup
 
 const outline = "M -42 0 H 42 Q 42 36 16 38 H -16 Q -42 36 -42 0 Z"
 const depth = 38.0
@@ -16,7 +15,7 @@ pub fn draw(pen: Pen, supper: Supper, landing: Landing) {
   if wanted == 0 { return }
 
   placed(pen, bowl_spot(landing), () => {
-    if served == wanted { glow(pen, at(0.0, 16.0), 70.0, "166 240 74", 0.35) }
+    if served == wanted { glow(pen, at(0.0, 16.0), 70.0, soup_rgb, 0.35) }
     stroke(pen, "M -34 0 l 8 -10 M 34 0 l -8 -10", 2.5, "#b3acd6")
     fill(pen, outline, "#efe6f7")
     draw_level(pen, F64(served) / F64(wanted))
@@ -32,6 +31,6 @@ pub fn label(supper: Supper, landing: Landing) -> Text {
 fn draw_level(pen: Pen, fullness: F64) {
   pen.save()
   pen.clip(Path2D(outline))
-  block(pen, at(-42.0, depth * (1.0 - fullness)), 84.0, depth, soup.green)
+  block(pen, at(-42.0, depth * (1.0 - fullness)), 84.0, depth, soup_color)
   pen.restore()
 }

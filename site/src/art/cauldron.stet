@@ -3,6 +3,7 @@ import browser
 import math { pi }
 import ../rules/lid { Lid, flight_ticks }
 import ../rules/supper { Supper }
+import ./colors { soup_color, soup_rgb }
 import ./layout { attic_floor, cauldron_mouth }
 import ./point { Point, at, scatter }
 import ./shapes { Pen, block, cream, disc, fill, glow, ink, oval, placed, stroke, write }
@@ -53,8 +54,8 @@ fn lid_pose(supper: Supper, seconds: F64) -> Pose {
 // Each ladleful of froth bulges out from under the lid.
 fn draw_froth(pen: Pen, supper: Supper, seconds: F64) {
   if supper.pot == 0 { return }
-  glow(pen, at(0.0, -6.0), 60.0 + 4.0 * F64(supper.froth()), "166 240 74", 0.35)
-  oval(pen, at(0.0, -1.0), 42.0, 5.0, soup.green)
+  glow(pen, at(0.0, -6.0), 60.0 + 4.0 * F64(supper.froth()), soup_rgb, 0.35)
+  oval(pen, at(0.0, -1.0), 42.0, 5.0, soup_color)
   for bubble in 0..supper.froth() {
     across = (F64(bubble) * 0.618).floor_mod(1.0) * 96.0 - 48.0
     draw_ladleful(pen, at(across, -3.0 - F64(bubble) * 0.7 + (seconds * 11.0 + across).sin()))

@@ -1,4 +1,4 @@
-import colors as std_colors
+const style_sheet: [u8] = embed "../../style.css"
 
 // How different two places' colors look, where black and white are 1 apart.
 fn difference(a: Place, b: Place) -> F64 {
@@ -17,4 +17,9 @@ test "the ghost's, the skeleton's and the hedgehog's colors are unlike every oth
   for place in [Place.bowl(:ghost), :bowl(:skeleton), :bowl(:hedgehog)] {
     expect places.filter(other => difference(place, other) < 0.13) == [place]
   }
+}
+
+test "the style sheet has the picture's colors for the soup and the library" {
+  expect style_sheet.contains("--soup-rgb: {soup_rgb};")
+  expect style_sheet.contains("--library-rgb: {library_rgb};")
 }

@@ -1,10 +1,10 @@
 // Soup on the move. Every ladleful is drawn as one blob, so a surge's size can be counted.
 import ../rules/surge { Surge }
+import ./colors { soup_color, soup_rgb }
 import ./layout
 import ./point { Point, at }
 import ./shapes { Pen, disc, glow, line }
 
-pub const green = "#a6f04a"
 const deep_green = "#5cb531"
 const ladleful_radius = 9.0
 const spacing = 14.0
@@ -17,7 +17,7 @@ fn draw_heap(pen: Pen, centers: [Point]) {
     disc(pen, center + at(0.0, 1.0), ladleful_radius + 2.0, deep_green)
   }
 
-  for center in centers { disc(pen, center, ladleful_radius, green) }
+  for center in centers { disc(pen, center, ladleful_radius, soup_color) }
   for center in centers { disc(pen, center - at(2.0, 3.0), 2.4, "#f7ffe0") }
 }
 
@@ -30,7 +30,7 @@ pub fn draw_surge(pen: Pen, surge: Surge, tick_fraction: F64, seconds: F64) {
   rows = min(1 + surge.depth() / 5, 3)
   columns = F64(surge.depth().ceil_div(rows))
   wake = columns * spacing + F64(surge.speed) / 14.0
-  glow(pen, spot(columns * 4.0), 38.0 + 3.0 * F64(surge.depth()), "166 240 74", 0.3)
+  glow(pen, spot(columns * 4.0), 38.0 + 3.0 * F64(surge.depth()), soup_rgb, 0.3)
   for (reach, thickness) in [(1.0, 3.0), (0.8, 8.0)] {
     line(
       pen,

@@ -2,6 +2,7 @@
 import browser
 import math { tau }
 import ../rules/stairway { Place, Stairway }
+import ./colors { soup_color, soup_rgb }
 import ./layout
 import ./point { Point, along, at, length_of, scatter }
 import ./shapes { Pen, disc, ink, line, oval, write }
@@ -37,7 +38,7 @@ fn draw_drop(pen: Pen, place: Place, turn: Size, age: F64) {
   if fallen < 1.0 {
     draw_ladleful(pen, along(way, length_of(way) * fallen) - at(0.0, 6.0))
   } else {
-    draw_burst(pen, way[way.size - 1], 30.0, (fallen - 1.0) * 1.3, "166 240 74")
+    draw_burst(pen, way[way.size - 1], 30.0, (fallen - 1.0) * 1.3, soup_rgb)
   }
 }
 
@@ -70,14 +71,14 @@ pub fn draw_stains(pen: Pen, stairway: Stairway) {
   for blot in 0..stairway.in_library() {
     spot =
       at(420.0 + 160.0 * (0.5 + F64(blot) * 0.618).floor_mod(1.0), 884.0 + 54.0 * scatter(blot))
-    oval(pen, spot, 15.0, 9.0, soup.green)
-    line(pen, [spot + at(-6.0, 0.0), spot + at(-6.0, 22.0)], 6.0, soup.green)
-    line(pen, [spot + at(6.0, 0.0), spot + at(6.0, 13.0)], 5.0, soup.green)
+    oval(pen, spot, 15.0, 9.0, soup_color)
+    line(pen, [spot + at(-6.0, 0.0), spot + at(-6.0, 22.0)], 6.0, soup_color)
+    line(pen, [spot + at(6.0, 0.0), spot + at(6.0, 13.0)], 5.0, soup_color)
   }
 
   for drip in 0..stairway.amount_at(:rafters) {
     spot = rafter_spot(drip)
-    oval(pen, spot, 11.0, 4.0, soup.green)
-    line(pen, [spot, spot + at(0.0, 6.0 + 14.0 * scatter(drip))], 5.0, soup.green)
+    oval(pen, spot, 11.0, 4.0, soup_color)
+    line(pen, [spot, spot + at(0.0, 6.0 + 14.0 * scatter(drip))], 5.0, soup_color)
   }
 }

@@ -3,7 +3,7 @@
 import browser
 import ../rules/stairway { Place }
 import ../rules/tower { Landing }
-import ./colors { place_color }
+import ./colors { library_rgb, moat_rgb, place_color, soup_rgb }
 import ./layout
 import ./point { Point, at }
 import ./shapes { Pen, block, ink, line, write }
@@ -26,9 +26,9 @@ fn traffic(places: [Place]) -> Map<Way, Int> {
 pub fn draw_ribbons(pen: Pen, places: [Place], march: F64) {
   for way, ladlefuls in traffic(places) {
     match way {
-      :stairs(it) => draw_ribbon(pen, layout.track(it), ladlefuls, "166 240 74", march)
-      :drain(it) => draw_ribbon(pen, layout.drain(it), ladlefuls, "120 165 240", march)
-      :library_fall(it) => draw_ribbon(pen, layout.library_fall(it), ladlefuls, "255 77 77", march)
+      :stairs(it) => draw_ribbon(pen, layout.track(it), ladlefuls, soup_rgb, march)
+      :drain(it) => draw_ribbon(pen, layout.drain(it), ladlefuls, moat_rgb, march)
+      :library_fall(it) => draw_ribbon(pen, layout.library_fall(it), ladlefuls, library_rgb, march)
     }
   }
 }
